@@ -1,0 +1,7 @@
+// The reasons to stop a job. Scripts match on the code, and people read the message.
+
+pub type Code = bad_command | too_large | timeout | busy | shutting_down
+
+pub data Refusal { code: Code, message: Text }
+
+pub fn Refusal.new(code: Code, take message: Text) -> Refusal { Refusal { code, message } }

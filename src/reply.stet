@@ -1,0 +1,24 @@
+// The text of the replies. The last line of a reply, and no other, starts with OK or ERROR.
+import ./printer { Printer }
+import ./refusal { Refusal }
+
+pub fn error(refusal: Refusal) -> Text { "ERROR {refusal.code.name} {refusal.message}\n" }
+
+pub fn printers() -> Text {
+  Printer.all.map(printer => printer_line(printer)).join("") + "OK\n"
+}
+
+fn printer_line(printer: Printer) -> Text {
+  abilities = printer.abilities()
+  papers = distinct_names(abilities.map(settings => settings.paper.name))
+  sides = distinct_names(abilities.map(settings => settings.sides.name))
+  staple = distinct_names(abilities.map(settings => settings.staple.name))
+  punch = distinct_names(abilities.map(settings => settings.punch.name))
+  "PRINTER {printer.name} paper={papers} sides={sides} staple={staple} punch={punch}\n"
+}
+
+fn distinct_names(names: [Str]) -> Text {
+  var seen = List<Text>()
+  for name in names { seen.push_unique(name) }
+  seen.join(",")
+}
