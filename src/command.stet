@@ -1,17 +1,49 @@
 // Parses the lines that a caller sends.
+import ./printer { Choice, Paper, Printer, Sides, Switch }
 import ./refusal { Refusal }
 
-pub type Command = list_printers | quit
+pub type Command =
+  | list_printers
+  | printer(Printer)
+  | required(Choice)
+  | preferred(Choice)
+  | cancel
+  | quit
 
 pub fn parse(line: [u8]) -> Command fails Refusal {
   text = line.utf8_lossy().lower_ascii()
   match text.words().list() {
     ["printers"] => :list_printers
+    ["printer", name] =>
+      :printer(Printer.from_name(name) else fail Refusal(:bad_value, "no such printer"))
+    ["require", choice] => :required(parse_choice(choice) else fail unknown_choice())
+    ["prefer", choice] => :preferred(parse_choice(choice) else fail unknown_choice())
+    ["cancel"] => :cancel
     ["quit"] => :quit
     else => fail Refusal(:bad_command, "unknown command, or wrong number of arguments")
   }
 }
 
+fn parse_choice(word: Str) -> Choice? {
+  match word.split('=').list() {
+    ["paper", value] => :paper(try Paper.from_name(value))
+    ["sides", value] => :sides(try Sides.from_name(value))
+    ["staple", value] => :staple(try Switch.from_name(value))
+    ["punch", value] => :punch(try Switch.from_name(value))
+    else => none
+  }
+}
+
+fn unknown_choice() -> Refusal { Refusal(:bad_value, "no such option or value") }
+
+test "a choice is read as it's written" (choice: Choice) {
+  expect parse("REQUIRE {choice}") == :required(choice)
+  expect parse("PREFER {choice}") == :preferred(choice)
+}
+
+expect parse("REQUIRE paper=A4") == :required(:paper(:a4))
+expect parse("PREFER paper=a9") fails Refusal { code: :bad_value, .. }
+expect parse("PRINTER attic") fails Refusal { code: :bad_value, .. }
 expect parse("PRINTERS") == :list_printers
 expect parse("  Quit ") == :quit
 expect parse("") fails Refusal { code: :bad_command, .. }

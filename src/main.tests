@@ -40,6 +40,24 @@ test "nothing runs after a bad line" with scenarios {
   })
 }
 
+test "a requirement that can't be met ends the job at once" with scenarios {
+  with_server(() => {
+    expect send_until_closed("PRINTER desk\nPREFER punch=yes\nREQUIRE sides=two\nCANCEL\n")
+      == "OK\nOK\nERROR unsupported desk lacks sides=two\n"
+    expect send_until_closed("PRINTER office\nREQUIRE sides=booklet\nREQUIRE staple=yes\n")
+      == "OK\nOK\nERROR conflict office can't combine staple=yes with sides=booklet\n"
+  })
+}
+
+test "options belong to one job" with scenarios {
+  with_server(() => {
+    expect send("a", "PRINTER desk\nREQUIRE paper=a4\nCANCEL\n") == "OK\nOK\nOK canceled\n"
+    expect send("a", "PRINTER desk\nREQUIRE paper=letter\n") == "OK\nOK\n"
+    expect send_until_closed("REQUIRE paper=a4\n")
+      == "ERROR out_of_order expected PRINTERS, PRINTER or QUIT\n"
+  })
+}
+
 test "a silent caller is told why it's cut off" with scenarios {
   with_server(() => {
     _ = send("a", "PRINTERS\n")

@@ -1,15 +1,55 @@
 // The simulated printers, and what each of them can do.
 
-pub type Paper = a5 | a4 | a3 | letter | legal | tabloid
+// The first case of each option is its default.
+pub type Paper = a4 | a5 | a3 | letter | legal | tabloid
 pub type Sides = one | two | booklet
 pub type Switch = no | yes
 
 // A value for every option.
 pub data Settings { paper: Paper, sides: Sides, staple: Switch, punch: Switch }
 
+const all_settings: List<Settings> = Paper.all.flat_map(
+  paper => Sides.all.flat_map(
+    sides => Switch.all.flat_map(staple => Switch.all.map(punch => Settings {
+      paper,
+      sides,
+      staple,
+      punch,
+    }))
+  )
+)
+
+// Where `all_settings` has these settings, which shows the prover that none are missing.
+spec fn position(settings: Settings) -> Int {
+  ((Int(settings.paper) * 3 + Int(settings.sides)) * 2 + Int(settings.staple)) * 2
+    + Int(settings.punch)
+}
+
+// A value for one option, which a caller requires or prefers.
+pub type Choice = paper(Paper) | sides(Sides) | staple(Switch) | punch(Switch)
+
+Choice is Shown {
+  fn text(self) -> Text {
+    match self {
+      :paper(paper) => "paper={paper.name}"
+      :sides(sides) => "sides={sides.name}"
+      :staple(switch) => "staple={switch.name}"
+      :punch(switch) => "punch={switch.name}"
+    }
+  }
+}
+
+pub fn Settings.meets(self, choice: Choice) -> Bool {
+  match choice {
+    :paper(paper) => @paper == paper
+    :sides(sides) => @sides == sides
+    :staple(switch) => @staple == switch
+    :punch(switch) => @punch == switch
+  }
+}
+
 pub type Printer = desk | office | press
 
-// The papers that are loaded, starting with the default.
 table Printer.papers(self) -> List<Paper> {
   :desk   => [:a4, :letter]
   :office => [:a4, :a5, :letter, :legal]
@@ -33,17 +73,13 @@ pub fn Printer.supports(self, settings: Settings) -> Bool {
 
 // Lists all the settings that the printer supports, with the defaults before the alternatives.
 pub fn Printer.abilities(self) -> List<Settings> {
-  var found = List<Settings>()
-  for paper in @papers() {
-    for sides in Sides.all {
-      for staple in Switch.all {
-        for punch in Switch.all {
-          settings = Settings { paper, sides, staple, punch }
-          if @supports(settings) { found.push(settings) }
-        }
-      }
-    }
-  }
+  claim every settings: Settings { result.has(settings) == @supports(settings) }
 
-  found
+  prove every settings: Settings { all_settings.get(position(settings)) == settings }
+  all_settings.filter(settings => @supports(settings))
+}
+
+// Whether the printer can meet the choice when nothing else is asked of it.
+pub fn Printer.offers(self, choice: Choice) -> Bool {
+  @abilities().any(settings => settings.meets(choice))
 }

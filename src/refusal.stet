@@ -1,6 +1,15 @@
 // The reasons to stop a job. Scripts match on the code, and people read the message.
 
-pub type Code = bad_command | too_large | timeout | busy | shutting_down
+pub type Code =
+  | bad_command
+  | bad_value
+  | out_of_order
+  | unsupported
+  | conflict
+  | too_large
+  | timeout
+  | busy
+  | shutting_down
 
 pub data Refusal { code: Code, message: Text }
 

@@ -2,9 +2,11 @@
 import net
 import tasks
 import server/listener
-import ./command
+import ./command { Command }
+import ./printer { Printer }
 import ./refusal { Refusal }
 import ./reply
+import ./ticket { Ticket }
 
 const max_line_size = 64 << 10
 
@@ -23,12 +25,31 @@ pub fn handle_connection(edit connection: listener.Connection) {
 
 fn converse(edit connection: listener.Connection) {
   loop {
-    connection.mark_idle()
-    match command.parse(connection.read_line(max_line_size)) {
+    match read_command(edit connection) {
       :list_printers => connection.send(reply.printers())
+      :printer(printer) => take_job(edit connection, printer)
       :quit => return connection.send("OK bye\n")
+      else => fail Refusal(:out_of_order, "expected PRINTERS, PRINTER or QUIT")
     }
   }
+}
+
+fn take_job(edit connection: listener.Connection, printer: Printer) {
+  var ticket = Ticket(printer)
+  loop {
+    connection.send("OK\n")
+    match read_command(edit connection) {
+      :required(choice) => ticket.add_requirement(choice)
+      :preferred(choice) => ticket.add_preference(choice)
+      :cancel => return connection.send("OK canceled\n")
+      else => fail Refusal(:out_of_order, "expected REQUIRE, PREFER or CANCEL")
+    }
+  }
+}
+
+fn read_command(edit connection: listener.Connection) -> Command {
+  connection.mark_idle()
+  command.parse(connection.read_line(max_line_size))
 }
 
 // The listener calls this when it ends a connection itself.
