@@ -1,0 +1,81 @@
+// Wraps a line of text into rows that fit on a page.
+import unicode
+
+pub const tab_width = 8
+
+// The widest character takes two columns.
+pub type Columns = Int where it >= 2
+
+// Replaces each tab with the spaces that reach the next tab stop.
+pub fn expand_tabs(line: Str) -> List<Char> {
+  var chars = List<Char>(), column = 0
+  for char in line.chars {
+    if char == '\t' {
+      spaces = tab_width - column % tab_width
+      chars.grow_by(spaces, ' ')
+      column += spaces
+    } else {
+      chars.push(char)
+      column += unicode.char_width(char)
+    }
+  }
+
+  chars
+}
+
+// Breaks the line at spaces, or inside a word that's wider than the page. The spaces at a break and
+// at the end are dropped, and the others are kept. A blank line gives one empty row.
+pub fn into_rows(line: [Char], columns: Columns) -> List<List<Char>> {
+  claim every row in result { width(row) <= columns }
+  claim result.flat_map(row => ink(row)) == ink(line)
+
+  var rows = List<List<Char>>(), start = 0
+  while start < line.size {
+    invariant every row in rows { width(row) <= columns }
+    invariant rows.flat_map(row => ink(row)) == ink(line[..start])
+
+    end = start + break_position(line[start..], columns)
+    row = without_trailing_spaces(line[start..end])
+    if not row.is_empty() { rows.push(copy row) }
+    next = end + leading_spaces(line[end..])
+    prove line[..next] == line[..start] + line[start..end] + line[end..next]
+    prove ink(line[..next]) == ink(line[..start]) + ink(row)
+    start = next
+  }
+
+  if rows.is_empty() { rows.push([]) }
+  rows
+}
+
+spec fn width(chars: [Char]) -> Int { chars.sum(char => unicode.char_width(char)) }
+spec fn ink(chars: [Char]) -> [Char] { chars.filter(char => char != ' ') }
+
+// Returns how many characters go in the next row, which is only 0 if the first is a space.
+fn break_position(chars: [Char], columns: Columns) -> Size {
+  claim result <= chars.size and width(chars[..result]) <= columns
+
+  var used = 0, last_space: Size? = none
+  for at, char in chars {
+    invariant used == width(chars[..at]) and used <= columns
+    invariant if last_space is some(space) { space <= at and width(chars[..space]) <= columns }
+
+    if char == ' ' { last_space = at }
+    used += unicode.char_width(char)
+    if used > columns { return last_space else at }
+  }
+
+  chars.size
+}
+
+fn leading_spaces(chars: [Char]) -> Size {
+  claim result <= chars.size and ink(chars[..result]) == []
+
+  chars.find_where(char => char != ' ') else chars.size
+}
+
+fn without_trailing_spaces(chars: [Char]) -> [Char] {
+  claim ink(result) == ink(chars) and width(result) <= width(chars)
+
+  last = chars.find_last_where(char => char != ' ') else -1
+  chars[..last + 1]
+}

@@ -1,0 +1,47 @@
+fn wrapped(line: Str, columns: Columns) -> List<Text> {
+  into_rows(expand_tabs(line), columns).map(row => Text.from_chars(row))
+}
+
+test "breaks at the last space that fits" {
+  expect wrapped("one two three", 7) == ["one two", "three"]
+  expect wrapped("one two three", 6) == ["one", "two", "three"]
+  expect wrapped("one two three", 13) == ["one two three"]
+}
+
+test "keeps spaces, apart from those at a break or the end" {
+  expect wrapped("  a  b     c      ", 7) == ["  a  b", "c"]
+  expect wrapped(each("", " ", "\t\t\t"), 4) == [""]
+}
+
+test "gives up an indent rather than break a word or leave an empty row" {
+  expect wrapped(each(" ", "   ", "\t\t") + "word", 4) == ["word"]
+}
+
+test "splits a word only if it's wider than the page" {
+  expect wrapped("a bcdefghij k", 4) == ["a", "bcde", "fghi", "j k"]
+}
+
+test "measures columns and not bytes" {
+  expect wrapped("日本語です", 5) == ["日本", "語で", "す"]
+  expect wrapped("abe\u{301}cd", 3) == ["abe\u{301}", "cd"]
+  expect wrapped("日本\tx\ty", 20) == ["日本    x       y"]
+}
+
+type WordSize = Int where 1 <= it <= 8
+
+test "agrees with filling each row a word at a time" (sizes: List<WordSize>) {
+  words = sizes.map(size => "x".repeat(size))
+  var rows: List<Text> = [""]
+  for word in words {
+    edit row = rows[rows.size - 1]
+    if row.is_empty() {
+      row = word
+    } else if row.size + 1 + word.size <= 8 {
+      row += " {word}"
+    } else {
+      rows.push(word)
+    }
+  }
+
+  expect wrapped(words.join(" "), 8) == rows
+}
