@@ -1,7 +1,15 @@
 // The simulated printers, and what each of them can do.
 
-// The first case of each option is its default.
-pub type Paper = a4 | a5 | a3 | letter | legal | tabloid
+// The first case of each option is its default. A paper's size is in tenths of a millimeter.
+pub table Paper | width: Int | height: Int {
+  a4            | 2100       | 2970
+  a5            | 1480       | 2100
+  a3            | 2970       | 4200
+  letter        | 2159       | 2794
+  legal         | 2159       | 3556
+  tabloid       | 2794       | 4318
+}
+
 pub type Sides = one | two | booklet
 pub type Switch = no | yes
 

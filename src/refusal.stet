@@ -6,6 +6,7 @@ pub type Code =
   | out_of_order
   | unsupported
   | conflict
+  | bad_text
   | too_large
   | timeout
   | busy
