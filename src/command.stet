@@ -1,5 +1,7 @@
 // Parses the lines that a caller sends.
+import ./job { Copies }
 import ./printer { Choice, Paper, Printer, Sides, Switch }
+import ./ranges { Range }
 import ./refusal { Refusal }
 
 pub type Command =
@@ -7,6 +9,9 @@ pub type Command =
   | printer(Printer)
   | required(Choice)
   | preferred(Choice)
+  | pages(List<Range>)
+  | copies(Copies)
+  | document
   | cancel
   | quit
 
@@ -18,6 +23,12 @@ pub fn parse(line: [u8]) -> Command fails Refusal {
       :printer(Printer.from_name(name) else fail Refusal(:bad_value, "no such printer"))
     ["require", choice] => :required(parse_choice(choice) else fail unknown_choice())
     ["prefer", choice] => :preferred(parse_choice(choice) else fail unknown_choice())
+    ["pages", list] =>
+      :pages(ranges.parse(list) else fail Refusal(:bad_value, "expected ranges such as 1-3,7,10-"))
+    ["copies", count] => :copies(
+      parse_copies(count) else fail Refusal(:bad_value, "expected 1 to {job.max_copies} copies")
+    )
+    ["data"] => :document
     ["cancel"] => :cancel
     ["quit"] => :quit
     else => fail Refusal(:bad_command, "unknown command, or wrong number of arguments")
@@ -34,6 +45,8 @@ fn parse_choice(word: Str) -> Choice? {
   }
 }
 
+fn parse_copies(word: Str) -> Copies? { Copies.of(try word.parse_digits(10)) }
+
 fn unknown_choice() -> Refusal { Refusal(:bad_value, "no such option or value") }
 
 test "a choice is read as it's written" (choice: Choice) {
@@ -44,6 +57,10 @@ test "a choice is read as it's written" (choice: Choice) {
 expect parse("REQUIRE paper=A4") == :required(:paper(:a4))
 expect parse("PREFER paper=a9") fails Refusal { code: :bad_value, .. }
 expect parse("PRINTER attic") fails Refusal { code: :bad_value, .. }
+expect parse("PAGES 3-1") fails Refusal { code: :bad_value, .. }
+expect parse("COPIES 999") == :copies(999)
+expect parse("COPIES 1000") fails Refusal { code: :bad_value, .. }
+expect parse("COPIES 0") fails Refusal { code: :bad_value, .. }
 expect parse("PRINTERS") == :list_printers
 expect parse("  Quit ") == :quit
 expect parse("") fails Refusal { code: :bad_command, .. }

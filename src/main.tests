@@ -18,6 +18,13 @@ fn send_until_closed(text: Str) -> Text {
   reply.bytes().utf8_lossy()
 }
 
+const go_ahead = "OK send the document, and then a line with only a dot\n"
+
+// A document whose pages say p1, p2 and so on, with its closing dot.
+fn numbered_pages(count: Size) -> Text {
+  List.filled_by(count, at => "p{at + 1}\u{c}\n").join("") + ".\n"
+}
+
 test "lists the printers" with scenarios {
   with_server(() => {
     expect send_until_closed("PRINTERS\r\nQUIT\r\n") == """
@@ -42,7 +49,7 @@ test "nothing runs after a bad line" with scenarios {
 
 test "a requirement that can't be met ends the job at once" with scenarios {
   with_server(() => {
-    expect send_until_closed("PRINTER desk\nPREFER punch=yes\nREQUIRE sides=two\nCANCEL\n")
+    expect send_until_closed("PRINTER desk\nPREFER punch=yes\nREQUIRE sides=two\nDATA\na\n.\n")
       == "OK\nOK\nERROR unsupported desk lacks sides=two\n"
     expect send_until_closed("PRINTER office\nREQUIRE sides=booklet\nREQUIRE staple=yes\n")
       == "OK\nOK\nERROR conflict office can't combine staple=yes with sides=booklet\n"
@@ -55,6 +62,61 @@ test "options belong to one job" with scenarios {
     expect send("a", "PRINTER desk\nREQUIRE paper=letter\n") == "OK\nOK\n"
     expect send_until_closed("REQUIRE paper=a4\n")
       == "ERROR out_of_order expected PRINTERS, PRINTER or QUIT\n"
+  })
+}
+
+test "quotes the settings, the dropped preferences and the sheets" with scenarios {
+  with_server(() => {
+    expect send("a", "PRINTER office\nPREFER paper=a3\nPREFER staple=yes\n") == "OK\nOK\nOK\n"
+    expect send("a", "PREFER paper=letter\nREQUIRE sides=booklet\n") == "OK\nOK\n"
+    expect send("a", "PAGES 2-3,5-\nCOPIES 3\nDATA\n") == "OK\nOK\n" + go_ahead
+    expect send("a", numbered_pages(7)) == """
+      SETTINGS paper=letter sides=booklet staple=no punch=no
+      DROPPED paper=a3 unsupported
+      DROPPED staple=yes conflict
+      PAGES 5 OF 7
+      OK quote sheets=6
+
+      """
+    expect send("a", "CANCEL\n") == "OK canceled\n"
+  })
+}
+
+test "the text is wrapped for the page that was agreed" with scenarios {
+  with_server(() => {
+    // These fill one flat page, and take two rows each on the half-size pages of a booklet.
+    body = "DATA\n" + "{"x".repeat(87)}\n".repeat(64) + ".\n"
+    expect send("a", "PRINTER press\n" + body).ends_with("PAGES 1 OF 1\nOK quote sheets=1\n")
+    expect send("b", "PRINTER press\nPREFER sides=booklet\n" + body)
+      .ends_with("PAGES 3 OF 3\nOK quote sheets=1\n")
+  })
+}
+
+test "a job with nothing to print is refused" with scenarios {
+  with_server(() => {
+    expect send_until_closed("PRINTER desk\nDATA\n.\n")
+      == "OK\n{go_ahead}ERROR no_pages nothing is selected from 0 pages\n"
+    expect send_until_closed("PRINTER desk\nPAGES 3-\nDATA\n" + numbered_pages(2))
+      == "OK\nOK\n{go_ahead}ERROR no_pages nothing is selected from 2 pages\n"
+  })
+}
+
+test "the rest of a refused document isn't run as commands" with scenarios {
+  with_server(() => {
+    expect send_until_closed("PRINTER desk\nDATA\n\u{1b}\nPRINTERS\n.\n")
+      == "OK\n{go_ahead}ERROR bad_text the document has the control character 0x1b\n"
+  })
+}
+
+test "a document that trickles in gets five minutes" with scenarios {
+  with_server(() => {
+    _ = send("a", "PRINTER desk\nDATA\n")
+    for _ in 0..6 {
+      expect send("a", "line\n") == ""
+      wait(50s)
+    }
+
+    expect send("a", "") == "ERROR timeout waited too long for input\n"
   })
 }
 

@@ -7,6 +7,7 @@ pub type Code =
   | unsupported
   | conflict
   | bad_text
+  | no_pages
   | too_large
   | timeout
   | busy

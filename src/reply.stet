@@ -1,4 +1,5 @@
 // The text of the replies. The last line of a reply, and no other, starts with OK or ERROR.
+import ./job { Job }
 import ./printer { Printer }
 import ./refusal { Refusal }
 
@@ -21,4 +22,18 @@ fn distinct_names(names: [Str]) -> Text {
   var seen = List<Text>()
   for name in names { seen.push_unique(name) }
   seen.join(",")
+}
+
+pub fn quote(printer: Printer, job: Job) -> Text {
+  settings = job.agreement.settings
+  var text = "SETTINGS paper={settings.paper.name} sides={settings.sides.name}"
+  text.add(" staple={settings.staple.name} punch={settings.punch.name}\n")
+  for choice in job.agreement.dropped {
+    reason = if printer.offers(choice) { "conflict" } else { "unsupported" }
+    text.add("DROPPED {choice} {reason}\n")
+  }
+
+  text.add("PAGES {job.selected.size} OF {job.pages.size}\n")
+  text.add("OK quote sheets={job.sheet_count()}\n")
+  text
 }

@@ -3,7 +3,10 @@ import net
 import tasks
 import server/listener
 import ./command { Command }
+import ./document { Page, PageSize, Paginator }
+import ./job { Copies, Job }
 import ./printer { Printer }
+import ./ranges { Range }
 import ./refusal { Refusal }
 import ./reply
 import ./ticket { Ticket }
@@ -13,8 +16,9 @@ const max_line_size = 64 << 10
 pub const options: listener.Options = listener.Options {
   shutdown_timeout: 4s,
   files_per_connection: 0,
-  memory_per_connection: 1 << 20,
-  limits: tasks.Limits { cpu: :per_slice(10s), memory: 4 << 20 },
+  request_read_timeout: 5m,
+  memory_per_connection: 3 * document.max_size,
+  limits: tasks.Limits { cpu: :per_slice(10s), memory: 6 * document.max_size },
 }
 
 // Any refusal ends the connection. A script may send its whole job without waiting for replies, and
@@ -35,15 +39,51 @@ fn converse(edit connection: listener.Connection) {
 }
 
 fn take_job(edit connection: listener.Connection, printer: Printer) {
-  var ticket = Ticket(printer)
+  Order { ticket, wanted, copies } =
+    read_order(edit connection, printer) else return connection.send("OK canceled\n")
+
+  agreement = ticket.negotiate()
+  connection.send("OK send the document, and then a line with only a dot\n")
+  pages = read_document(
+    edit connection,
+    document.page_size(agreement.settings.paper, agreement.settings.sides),
+  )
+
+  quoted = Job(agreement, pages, wanted, copies)
+  connection.send(reply.quote(printer, quoted))
+  match read_command(edit connection) {
+    :cancel => connection.send("OK canceled\n")
+    else => fail Refusal(:out_of_order, "expected CANCEL")
+  }
+}
+
+data Order { ticket: Ticket, wanted: List<Range> = [ranges.every_page], copies: Copies = 1 }
+
+// Reads a job's options, up to DATA. Returns none if the caller cancels.
+fn read_order(edit connection: listener.Connection, printer: Printer) -> Order? {
+  var order = Order { ticket: Ticket(printer) }
   loop {
     connection.send("OK\n")
     match read_command(edit connection) {
-      :required(choice) => ticket.add_requirement(choice)
-      :preferred(choice) => ticket.add_preference(choice)
-      :cancel => return connection.send("OK canceled\n")
-      else => fail Refusal(:out_of_order, "expected REQUIRE, PREFER or CANCEL")
+      :required(choice) => order.ticket.add_requirement(choice)
+      :preferred(choice) => order.ticket.add_preference(choice)
+      :pages(wanted) => order.wanted = wanted
+      :copies(copies) => order.copies = copies
+      :document => return order
+      :cancel => return none
+      else => fail Refusal(:out_of_order, "expected REQUIRE, PREFER, PAGES, COPIES, DATA or CANCEL")
     }
+  }
+}
+
+fn read_document(edit connection: listener.Connection, page_size: PageSize) -> List<Page> {
+  var paginator = Paginator(page_size)
+  loop {
+    line = connection.read_line(max_line_size)
+    if line == "." { return paginator.finish() }
+
+    // A leading dot is doubled, as in SMTP. One that a caller forgot to double is kept.
+    paginator.add_line(if line.starts_with("..") { line[1..] } else { line[..] })
   }
 }
 

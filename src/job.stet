@@ -1,0 +1,44 @@
+// A job that's ready to quote and to print.
+import ./document { Page }
+import ./ranges { PageNumber, Range }
+import ./refusal { Refusal }
+import ./sheets { Sheet }
+import ./ticket { Agreement }
+
+pub const max_copies = 999
+
+pub type Copies = Int where 1 <= it <= max_copies
+
+pub type Job {
+  pub readonly agreement: Agreement,
+  pub readonly pages: List<Page>,  // the whole document
+  pub readonly selected: List<PageNumber>,
+  pub readonly sheets: List<Sheet>,  // of one copy
+  pub readonly copies: Copies,
+}
+  claim sheets.reads_as(@sheets, @selected)
+
+pub fn Job.new(
+  take agreement: Agreement,
+  take pages: List<Page>,
+  wanted: [Range],
+  copies: Copies,
+) -> Job fails Refusal {
+  claim if succeeds {
+    result.pages == old pages
+      and result.copies == copies
+      and result.agreement == old agreement
+      and result.selected == ranges.select(wanted, (old pages).size)
+  }
+
+  selected = ranges.select(wanted, pages.size)
+  if selected.is_empty() {
+    fail Refusal(:no_pages, "nothing is selected from {pages.size.with_noun("page", "pages")}")
+  }
+
+  arranged = sheets.arrange(selected, agreement.settings.sides)
+  Job { agreement, pages, selected, sheets: arranged, copies }
+}
+
+// The number of sheets in all the copies.
+pub fn Job.sheet_count(self) -> Int { @sheets.size * @copies }
