@@ -12,6 +12,7 @@ pub type Command =
   | pages(List<Range>)
   | copies(Copies)
   | document
+  | confirm
   | cancel
   | quit
 
@@ -29,6 +30,7 @@ pub fn parse(line: [u8]) -> Command fails Refusal {
       parse_copies(count) else fail Refusal(:bad_value, "expected 1 to {job.max_copies} copies")
     )
     ["data"] => :document
+    ["confirm"] => :confirm
     ["cancel"] => :cancel
     ["quit"] => :quit
     else => fail Refusal(:bad_command, "unknown command, or wrong number of arguments")

@@ -1,4 +1,5 @@
 // These tests run the real main on a simulated network and clock.
+import tasks
 import server/scenarios { checkpoint, send_sigterm, wait, write_bytes }
 
 fn with_server(scenario: fn()) {
@@ -117,6 +118,97 @@ test "a document that trickles in gets five minutes" with scenarios {
     }
 
     expect send("a", "") == "ERROR timeout waited too long for input\n"
+  })
+}
+
+// Runs a job on the named connection, and returns the reply to CONFIRM.
+fn printed(connection: Str, options: Str, body: Str) -> Text {
+  expect send(connection, "PRINTER press\n{options}DATA\n{body}").contains("\nOK quote ")
+  send(connection, "CONFIRM\n")
+}
+
+test "prints a booklet" with scenarios {
+  with_server(() => {
+    expect printed("a", "REQUIRE sides=booklet\nPAGES 2-\n", numbered_pages(6)) == """
+      SHEET 1 COPY 1
+      FRONT LEFT BLANK
+      FRONT RIGHT PAGE 2
+      |p2
+      BACK LEFT PAGE 3
+      |p3
+      BACK RIGHT BLANK
+      SHEET 2 COPY 1
+      FRONT LEFT BLANK
+      FRONT RIGHT PAGE 4
+      |p4
+      BACK LEFT PAGE 5
+      |p5
+      BACK RIGHT PAGE 6
+      |p6
+      OK printed sheets=2
+
+      """
+  })
+}
+
+test "each two-sided copy starts on a new sheet" with scenarios {
+  with_server(() => {
+    expect printed("a", "PREFER sides=two\nCOPIES 2\n", "\u{c}\u{c}end\n.\n") == """
+      SHEET 1 COPY 1
+      FRONT PAGE 1
+      BACK PAGE 2
+      SHEET 2 COPY 1
+      FRONT PAGE 3
+      |end
+      BACK BLANK
+      SHEET 3 COPY 2
+      FRONT PAGE 1
+      BACK PAGE 2
+      SHEET 4 COPY 2
+      FRONT PAGE 3
+      |end
+      BACK BLANK
+      OK printed sheets=4
+
+      """
+  })
+}
+
+test "a document's lines are never taken for the protocol's" with scenarios {
+  with_server(() => {
+    expect printed("a", "", "..\r\n...a\n.5\n\nCONFIRM\nOK\nGET / HTTP/1.1\n.\r\n")
+      == "SHEET 1 COPY 1\nFRONT PAGE 1\n|.\n|..a\n|.5\n|\n|CONFIRM\n|OK\n|GET / HTTP/1.1\nOK printed sheets=1\n"
+  })
+}
+
+test "one confirmation prints the quoted job once" with scenarios {
+  with_server(() => {
+    job = "PRINTER desk\nDATA\na\n.\n"
+    no_job = "ERROR out_of_order expected PRINTERS, PRINTER or QUIT\n"
+    expect send_until_closed(job + "CANCEL\nCONFIRM\n").ends_with("sheets=1\nOK canceled\n{no_job}")
+    expect send_until_closed(job + "CONFIRM\nCONFIRM\n").ends_with("OK printed sheets=1\n{no_job}")
+    expect send_until_closed(job + "COPIES 2\nCONFIRM\n")
+      .ends_with("OK quote sheets=1\nERROR out_of_order expected CONFIRM or CANCEL\n")
+  })
+}
+
+test "callers at the same time each get their own job" with scenarios {
+  with_server(() => {
+    replies =
+      simulate(only: [], () => tasks.map_index(3, at => printed("caller-{at}", "", "{at}\n.\n")))
+    for at, text in replies {
+      expect text == "SHEET 1 COPY 1\nFRONT PAGE 1\n|{at}\nOK printed sheets=1\n"
+    }
+  })
+}
+
+test "a caller that stops reading or hangs up leaves the others alone" with scenarios {
+  with_server(() => {
+    _ = send("gone", "PRINTER desk\nCOPIES 5\nDATA\nunfinished\n")
+    scenarios.close("gone")
+    _ = send("stalled", "PRINTER desk\nCOPIES 999\nDATA\n" + numbered_pages(100))
+    expect not write_bytes("stalled", "CONFIRM\n", 0s).bytes().contains("OK printed")
+    expect printed("a", "", "a\n.\n") == "SHEET 1 COPY 1\nFRONT PAGE 1\n|a\nOK printed sheets=1\n"
   })
 }
 

@@ -1,7 +1,9 @@
 // The text of the replies. The last line of a reply, and no other, starts with OK or ERROR.
+import ./document { Page }
 import ./job { Job }
 import ./printer { Printer }
 import ./refusal { Refusal }
+import ./sheets { Sheet, Slot }
 
 pub fn error(refusal: Refusal) -> Text { "ERROR {refusal.code.name} {refusal.message}\n" }
 
@@ -36,4 +38,34 @@ pub fn quote(printer: Printer, job: Job) -> Text {
   text.add("PAGES {job.selected.size} OF {job.pages.size}\n")
   text.add("OK quote sheets={job.sheet_count()}\n")
   text
+}
+
+// `number` counts the sheets of the whole job, from 1.
+pub fn layout(number: Int, copy_number: Int, sheet: Sheet, pages: [Page]) -> Text {
+  var text = "SHEET {number} COPY {copy_number}\n"
+  match sheet {
+    :one_sided(front) => add_slot(edit text, "FRONT", front, pages)
+    :two_sided(front, back) => {
+      add_slot(edit text, "FRONT", front, pages)
+      add_slot(edit text, "BACK", back, pages)
+    }
+    :folded(front, back) => {
+      add_slot(edit text, "FRONT LEFT", front.left, pages)
+      add_slot(edit text, "FRONT RIGHT", front.right, pages)
+      add_slot(edit text, "BACK LEFT", back.left, pages)
+      add_slot(edit text, "BACK RIGHT", back.right, pages)
+    }
+  }
+
+  text
+}
+
+// Each row starts with a bar, so that a document's text can't pass for a line of the protocol.
+fn add_slot(edit text: Text, place: Str, slot: Slot, pages: [Page]) {
+  :page(number) = slot else return text.add("{place} BLANK\n")
+  text.add("{place} PAGE {number}\n")
+  for row in pages[number - 1].split_inclusive('\n') {
+    text.push('|')
+    text.add(row)
+  }
 }

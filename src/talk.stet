@@ -9,6 +9,7 @@ import ./printer { Printer }
 import ./ranges { Range }
 import ./refusal { Refusal }
 import ./reply
+import ./sheets { Sheet }
 import ./ticket { Ticket }
 
 const max_line_size = 64 << 10
@@ -52,8 +53,9 @@ fn take_job(edit connection: listener.Connection, printer: Printer) {
   quoted = Job(agreement, pages, wanted, copies)
   connection.send(reply.quote(printer, quoted))
   match read_command(edit connection) {
+    :confirm => print(edit connection, quoted)
     :cancel => connection.send("OK canceled\n")
-    else => fail Refusal(:out_of_order, "expected CANCEL")
+    else => fail Refusal(:out_of_order, "expected CONFIRM or CANCEL")
   }
 }
 
@@ -85,6 +87,34 @@ fn read_document(edit connection: listener.Connection, page_size: PageSize) -> L
     // A leading dot is doubled, as in SMTP. One that a caller forgot to double is kept.
     paginator.add_line(if line.starts_with("..") { line[1..] } else { line[..] })
   }
+}
+
+// Sends the copies one after another. Only one sheet's text is held at a time.
+fn print(edit connection: listener.Connection, confirmed: Job) {
+  per_copy = confirmed.sheets.size
+  for at in 0..confirmed.sheet_count() {
+    send_sheet(
+      edit connection,
+      at + 1,
+      at / per_copy + 1,
+      confirmed.sheets[at % per_copy],
+      confirmed.pages,
+    )
+  }
+
+  connection.send("OK printed sheets={confirmed.sheet_count()}\n")
+}
+
+fn send_sheet(
+  edit connection: listener.Connection,
+  number: Int,
+  copy_number: Int,
+  sheet: Sheet,
+  pages: [Page],
+) {
+  // Sending never waits for a caller that reads quickly, so the others need to be given a turn.
+  if not tasks.yield_now() { fail listener.EndReason.aborted }
+  connection.send(reply.layout(number, copy_number, sheet, pages))
 }
 
 fn read_command(edit connection: listener.Connection) -> Command {
