@@ -6,7 +6,13 @@ import cli
 import net
 import tasks
 import server/listener
+import ./reply
 import ./talk
+
+// The claims on these functions cover every sheet, since there's no other way to produce one.
+claim never uses reply.layout except [talk.send_sheet]
+claim never uses talk.send_sheet except [talk.print]
+claim never uses talk.print except [talk.take_job]
 
 data Options is cli.Cli {
   listen: net.Address,  // where callers connect

@@ -40,6 +40,15 @@ fn converse(edit connection: listener.Connection) {
 }
 
 fn take_job(edit connection: listener.Connection, printer: Printer) {
+  claim before read_document(_, _) { Ticket.add_requirement never failed }
+
+  // Only the job that was quoted is printed, once, and only if the caller's last word was CONFIRM.
+  claim before print(_, confirmed) {
+    reply.quote(job: confirmed) returned _ and last read_command returned :confirm
+  }
+
+  claim print.calls.size <= 1
+
   Order { ticket, wanted, copies } =
     read_order(edit connection, printer) else return connection.send("OK canceled\n")
 
@@ -91,6 +100,14 @@ fn read_document(edit connection: listener.Connection, page_size: PageSize) -> L
 
 // Sends the copies one after another. Only one sheet's text is held at a time.
 fn print(edit connection: listener.Connection, confirmed: Job) {
+  claim if succeeds { send_sheet.calls.size == confirmed.sheet_count() }
+  claim before send_sheet(_, number, copy_number, sheet, pages) {
+    number == send_sheet.calls.size + 1
+      and 1 <= copy_number <= confirmed.copies
+      and confirmed.sheets.get(number - 1 - (copy_number - 1) * confirmed.sheets.size) == sheet
+      and pages == confirmed.pages
+  }
+
   per_copy = confirmed.sheets.size
   for at in 0..confirmed.sheet_count() {
     send_sheet(
