@@ -1,0 +1,121 @@
+#!/usr/bin/env python3
+"""Tries the built server on real sockets: random jobs at once, and the largest that it allows."""
+import os
+import random
+import socket
+import subprocess
+import textwrap
+from concurrent.futures import ThreadPoolExecutor
+
+PORT = int(os.environ["PORT"])
+
+
+def start_job(options, lines):
+    """Sends a job up to its quote, and returns the connection and the quoted sheet count."""
+    with socket.create_connection(("127.0.0.1", PORT), timeout=60) as caller:
+        stream = caller.makefile("rwb")
+    stream.write("\n".join(["PRINTER press", *options, "DATA", *lines, ".", ""]).encode())
+    stream.flush()
+    for line in stream:
+        assert not line.startswith(b"ERROR"), line
+        if line.startswith(b"OK quote sheets="):
+            return stream, int(line.split(b"=")[1])
+    raise AssertionError("no quote")
+
+
+def confirm(stream):
+    stream.write(b"CONFIRM\nQUIT\n")
+    stream.flush()
+
+
+def print_job(options, lines):
+    """Returns the sheets of each copy. A sheet maps a place to (page number, rows), or None."""
+    stream, quoted = start_job(options, lines)
+    with stream:
+        confirm(stream)
+        *layout, printed, _bye = stream.read().decode().splitlines()
+    copies = {}
+    for line in layout:
+        words = line.split()
+        if line.startswith("|"):
+            rows.append(line[1:])
+        elif words[0] == "SHEET":
+            sheet = {}
+            copies.setdefault(words[3], []).append(sheet)
+        elif words[-1] == "BLANK":
+            sheet[" ".join(words[:-1])] = None
+        else:
+            rows = []
+            sheet[" ".join(words[:-2])] = (int(words[-1]), rows)
+    assert printed == f"OK printed sheets={quoted}"
+    assert sum(map(len, copies.values())) == quoted
+    return list(copies.values())
+
+
+def read_through(sheets):
+    """Returns the pages that a reader sees, without the blanks at the end."""
+    seen = []
+    for sheet in reversed(sheets):
+        if "FRONT RIGHT" in sheet:
+            first_leaf = [sheet["FRONT RIGHT"], sheet["BACK LEFT"]]
+            seen = first_leaf + seen + [sheet["BACK RIGHT"], sheet["FRONT LEFT"]]
+        else:
+            seen = list(sheet.values()) + seen
+    while seen[-1] is None:
+        seen.pop()
+    return seen
+
+
+def check_random_job(seed):
+    rng = random.Random(seed)
+    sides, columns, height = rng.choice([("one", 87, 64), ("two", 87, 64), ("booklet", 58, 43)])
+    lines = [
+        " ".join(str(rng.randrange(10 ** rng.randint(1, 12))) for _ in range(rng.randrange(40)))
+        for _ in range(rng.randint(1, 400))
+    ]
+    rows = [row for line in lines for row in textwrap.wrap(line, columns) or [""]]
+    pages = [rows[at : at + height] for at in range(0, len(rows), height)]
+    wanted = rng.choices(range(1, len(pages) + 1), k=rng.randint(1, 20))
+    count = rng.randint(1, 3)
+
+    options = [f"REQUIRE sides={sides}", f"COPIES {count}", "PAGES " + ",".join(map(str, wanted))]
+    expected = [(number, pages[number - 1]) for number in sorted(set(wanted))]
+    assert [read_through(sheets) for sheets in print_job(options, lines)] == [expected] * count, seed
+
+
+def check_largest_job():
+    # 10,000 pages and exactly 8 MiB, each page asked for by its own range.
+    lines = ["x" * (837 if at < 8608 else 836) + "\f" for at in range(10_000)]
+    assert sum(len(line) + 1 for line in lines) == 8 << 20
+    backwards = ",".join(str(page) for page in range(10_000, 0, -1))
+    [sheets] = print_job(["REQUIRE sides=booklet", f"PAGES {backwards}"], lines)
+    assert ["".join(rows) + "\f" for _, rows in read_through(sheets)] == lines
+
+    # With the most copies, this is gigabytes. Other jobs go on while its caller reads none of it.
+    stream, quoted = start_job(["COPIES 999"], lines)
+    with stream:
+        assert quoted == 9_990_000
+        confirm(stream)
+        assert stream.readline() == b"SHEET 1 COPY 1\n"
+        check_random_job(0)
+
+
+def check_longest_lines():
+    for line in ["x" * 65_536, "\t" * 65_535 + "x", "\u0301" * 32_768]:
+        [sheets] = print_job([], [line] * 15)
+        printed = "".join("".join(rows) for _, rows in read_through(sheets))
+        assert printed == line.strip() * 15
+
+
+command = [os.environ["PROGRAM"], "--listen", f"127.0.0.1:{PORT}"]
+server = subprocess.Popen(command, stdout=subprocess.PIPE)
+try:
+    assert server.stdout.readline().startswith(b"listening on")
+    with ThreadPoolExecutor(16) as pool:
+        list(pool.map(check_random_job, range(200)))
+    check_largest_job()
+    check_longest_lines()
+    server.terminate()
+    assert server.wait(10) == 0
+finally:
+    server.kill()
