@@ -24,6 +24,7 @@ pub fn Job.new(
   wanted: [Range],
   copies: Copies,
 ) -> Job fails Refusal {
+  claim fails == ranges.select(wanted, (old pages).size).is_empty()
   claim if succeeds {
     result.pages == old pages
       and result.copies == copies

@@ -45,7 +45,12 @@ pub fn Ticket.add_requirement(edit self, choice: Choice) fails Refusal {
   @required.push_unique(choice)
 }
 
-pub fn Ticket.add_preference(edit self, choice: Choice) { @preferred.push_unique(choice) }
+pub fn Ticket.add_preference(edit self, choice: Choice) {
+  claim @preferred
+    == if (old @preferred).has(choice) { old @preferred } else { old @preferred + [choice] }
+
+  @preferred.push_unique(choice)
+}
 
 pub data Agreement { settings: Settings, dropped: List<Choice> }
 
