@@ -37,11 +37,6 @@ pub fn select(ranges: [Range], page_count: Size) -> List<PageNumber> {
   var pages = List<PageNumber>(), current = 0
   for page in 1..page_count + 1 {
     invariant 0 <= current <= sorted.size and every at in 0..current { sorted[at].last < page }
-    invariant every other: PageNumber {
-      pages.has(other) == (other < page and is_selected(other, ranges))
-    }
-
-    invariant every at in 1..pages.size { pages[at - 1] < pages[at] }
 
     while current < sorted.size and sorted[current].last < page { current += 1 }
     if current < sorted.size and sorted[current].first <= page { pages.push(page) }

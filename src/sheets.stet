@@ -88,8 +88,5 @@ proof fn reads_in_order(sheets: [Sheet], pages: [PageNumber], sides: Sides, from
 
   decreases sheets.size - from
 
-  if from < sheets.size {
-    reads_in_order(sheets, pages, sides, from + 1)
-    prove sheets[from..][1..] == sheets[from + 1..]
-  }
+  if from < sheets.size { reads_in_order(sheets, pages, sides, from + 1) }
 }

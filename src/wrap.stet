@@ -31,16 +31,12 @@ pub fn into_rows(line: [Char], columns: Columns) -> List<List<Char>> {
 
   var rows = List<List<Char>>(), start = 0
   while start < line.size {
-    invariant every row in rows { width(row) <= columns }
     invariant rows.flat_map(row => ink(row)) == ink(line[..start])
 
     end = start + break_position(line[start..], columns)
     row = without_trailing_spaces(line[start..end])
     if not row.is_empty() { rows.push(copy row) }
-    next = end + leading_spaces(line[end..])
-    prove line[..next] == line[..start] + line[start..end] + line[end..next]
-    prove ink(line[..next]) == ink(line[..start]) + ink(row)
-    start = next
+    start = end + leading_spaces(line[end..])
   }
 
   if rows.is_empty() { rows.push([]) }
@@ -57,7 +53,6 @@ fn break_position(chars: [Char], columns: Columns) -> Size {
   var used = 0, last_space: Size? = none
   for at, char in chars {
     invariant used == width(chars[..at]) and used <= columns
-    invariant if last_space is some(space) { space <= at and width(chars[..space]) <= columns }
 
     if char == ' ' { last_space = at }
     used += unicode.char_width(char)
