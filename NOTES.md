@@ -16,3 +16,20 @@
 4. I get exactly as many sheets as I was quoted.
 5. Nothing is printed until I confirm.
 6. None of my text is lost, reordered or pushed off the edge of a page.
+
+## Other rules
+- A later `PAGES` or `COPIES` replaces an earlier one. Repeating a requirement or a preference changes
+  nothing, and a second preference for the same option is a fallback, reported as dropped if unused.
+- A line breaks at the last space that fits, and a word is split only if it's wider than the page.
+  Spaces at a break or at the end of a line are dropped, as is an indent that its first word doesn't
+  fit after. Other spaces are kept.
+- Tabs stop every eight columns of the line as it was sent. A wide character takes two columns, and a
+  combining mark takes none.
+- A form feed ends the page, even an empty one, so a leading form feed makes a blank first page. One
+  that follows a full page or ends the document adds no extra page.
+- A line that starts with a single dot, and has more after it, is printed as it is.
+- Pages keep their numbers from the whole document. Each copy starts on a new sheet, and its blanks
+  come at the end.
+- Staples and holes don't move the text, and there's no limit on how many sheets they go through.
+- A job that isn't confirmed is forgotten when its connection ends. A shutdown gives a job that's
+  printing a few seconds to finish, and then resets its connection.

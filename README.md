@@ -1,7 +1,98 @@
 # Print Job Intake
 
 A TCP print server that negotiates paper and finishing options, takes a text document, and works out
-which pages land on each side of each sheet.
+which pages land on each side of each sheet. The printers are simulated: the sheet layouts are sent
+back to the caller, and nothing is saved. There's no sign-in, so listen on a network that you trust.
 
     stet build
     tmp/main --listen 127.0.0.1:9100
+
+From bash, this prints three pages as a booklet (`\f` is a form feed):
+
+    exec 3<>/dev/tcp/127.0.0.1/9100
+    printf 'PRINTER office\nREQUIRE sides=booklet\nPREFER staple=yes\n' >&3
+    printf 'DATA\nCover\fSales\fCosts\n.\nCONFIRM\nQUIT\n' >&3
+    cat <&3
+
+The replies are:
+
+    OK
+    OK
+    OK
+    OK send the document, and then a line with only a dot
+    SETTINGS paper=a4 sides=booklet staple=no punch=no
+    DROPPED staple=yes conflict
+    PAGES 3 OF 3
+    OK quote sheets=1
+    SHEET 1 COPY 1
+    FRONT LEFT BLANK
+    FRONT RIGHT PAGE 1
+    |Cover
+    BACK LEFT PAGE 2
+    |Sales
+    BACK RIGHT PAGE 3
+    |Costs
+    OK printed sheets=1
+    OK bye
+
+## The protocol
+
+Lines end in LF or CR LF, and commands ignore case. A reply's last line starts with `OK`, or is
+`ERROR code message`. **An error closes the connection**, so a script that sends ahead can't print
+without a line that was refused. Otherwise a connection can run one job after another.
+
+| When | Command | What it does |
+|-|-|-|
+| Between jobs | `PRINTERS` | Lists the printers and their options. |
+| | `PRINTER name` | Starts a job. |
+| | `QUIT` | Closes the connection. |
+| In a job | `REQUIRE option=value` | Is refused at once if the printer can't do it along with the earlier requirements. |
+| | `PREFER option=value` | Is granted if it fits with the requirements and the earlier preferences that were granted. |
+| | `PAGES 1-3,7,10-` | Selects pages of the wrapped document. The default is all of them. |
+| | `COPIES n` | Asks for 1 to 999 collated copies. |
+| | `DATA` | Is followed by the document and a line with only `.`, and replies with the quote. Double the dot that starts any other line. |
+| | `CANCEL` | Ends the job. |
+| After the quote | `CONFIRM` or `CANCEL` | Sends the sheets, or doesn't, and ends the job. |
+
+The first value of each option is its default:
+
+| Printer | `paper` | `sides` | `staple` | `punch` | A booklet can't be |
+|-|-|-|-|-|-|
+| `desk` | a4, letter | one | no | no | |
+| `office` | a4, a5, letter, legal | one, two, booklet | no, yes | no | stapled, or on a5 |
+| `press` | a4, a3, letter, tabloid | one, two, booklet | no, yes | no, yes | punched |
+
+A preference is `DROPPED` as `unsupported` if the printer never offers it, or else as a `conflict`.
+A booklet's sheets come outermost first, and fold with `FRONT` on the outside. A job is complete
+only when `OK printed` arrives.
+
+The document is UTF-8, with no control characters but tabs and form feeds. It's set at 12 columns
+and 6 rows to the inch inside half-inch margins, so an A4 page has 87 columns and 64 rows, or 58 and
+43 in a booklet. It may have 8 MiB (a tab counts as 8 bytes) and 10,000 pages, and take five minutes
+to arrive. A line may have 64 KiB. A caller that's silent for a minute is cut off.
+
+The error codes are `bad_command`, `bad_value`, `out_of_order`, `unsupported`, `conflict`,
+`bad_text`, `no_pages`, `too_large`, `timeout`, `busy` and `shutting_down`.
+
+## What's proved
+
+- A requirement is refused exactly when the printer can't meet it along with the earlier ones, and
+  the document is then never read. The agreed settings meet every requirement.
+- The dropped preferences are exactly those that the settings don't meet, and none could be granted
+  without giving up an earlier one.
+- The selected pages are exactly the document's pages that are in a range, once each and in order.
+- Someone who turns through a copy's sheets, flat or folded, sees those pages in that order, and
+  then too few blanks to fill a sheet.
+- A job is printed only after its quote and a `CONFIRM`, and at most once. Each copy is those sheets
+  in order, and a job that finishes has sent exactly the number that was worked out for its quote.
+- Wrapping a line keeps all its characters but spaces, in order, and no row is wider than the page.
+
+## What's only tested
+
+Parsing commands and carrying their values through to the job, the printers' abilities and page
+sizes, expanding tabs, where a line breaks, gathering rows into pages, writing the quote and the
+layouts as text, and the limits and timeouts.
+
+test/run.py also sends the built server many random jobs at once, folds what comes back, and compares
+it with its own wrapping and paging. Indexes and arithmetic that aren't proved are checked at run
+time, where a failure ends only that connection.
