@@ -14,6 +14,11 @@ pub data PageSize { columns: Columns, rows: Rows }
 // Text has 12 columns and 6 rows to the inch, inside margins of half an inch. A booklet's page is
 // half of a sheet that's turned on its side.
 pub fn page_size(paper: Paper, sides: Sides) -> PageSize {
+  // The text stays inside the margins, and there's no room for another column or row.
+  claim fits_paper(result.columns, result.rows, paper, sides)
+  claim not fits_paper(result.columns + 1, result.rows, paper, sides)
+  claim not fits_paper(result.columns, result.rows + 1, paper, sides)
+
   inch = 254
   (width, height) = if sides is :booklet {
     (paper.height / 2, paper.width)
@@ -22,6 +27,17 @@ pub fn page_size(paper: Paper, sides: Sides) -> PageSize {
   }
 
   PageSize { columns: (width - inch) * 12 / inch, rows: (height - inch) * 6 / inch }
+}
+
+// An inch is 254 of a paper's units. Two pages of a booklet share the sheet's long edge.
+spec fn fits_paper(columns: Int, rows: Int, paper: Paper, sides: Sides) -> Bool {
+  twelfths_across = columns + 12
+  sixths_down = rows + 6
+  if sides is :booklet {
+    2 * twelfths_across * 254 <= paper.height * 12 and sixths_down * 254 <= paper.width * 6
+  } else {
+    twelfths_across * 254 <= paper.width * 12 and sixths_down * 254 <= paper.height * 6
+  }
 }
 
 // Each row of a page ends in a newline.

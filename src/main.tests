@@ -93,6 +93,34 @@ test "the text is wrapped for the page that was agreed" with scenarios {
   })
 }
 
+// Every page that some printer can make: the printer, its options, and the columns and rows.
+const page_sizes: List<(Text, Text, Text, Size, Size)> = [
+  ("desk", "a4", "one", 87, 64),
+  ("office", "a4", "booklet", 58, 43),
+  ("office", "a5", "two", 57, 43),
+  ("desk", "letter", "one", 90, 60),
+  ("press", "letter", "booklet", 54, 45),
+  ("office", "legal", "two", 90, 78),
+  ("office", "legal", "booklet", 72, 45),
+  ("press", "a3", "one", 128, 93),
+  ("press", "a3", "booklet", 87, 64),
+  ("press", "tabloid", "two", 120, 96),
+  ("press", "tabloid", "booklet", 90, 60),
+]
+
+test "the text fills each kind of page to its edges, and no further" with scenarios {
+  with_server(() => {
+    for (printer, paper, sides, columns, rows) in page_sizes {
+      options = "PRINTER {printer}\nREQUIRE paper={paper}\nPREFER sides={sides}\nPAGES 1\n"
+      word = "x".repeat(columns * rows + 1)
+      replies = send_until_closed("{options}DATA\n{word}\n.\nCONFIRM\nQUIT\n").lines()
+      expect replies.has("PAGES 1 OF 2")
+      expect replies.filter(line => line.starts_with("|")).map(row => row.size - 1)
+        == List.filled(rows, columns)
+    }
+  })
+}
+
 test "a job with nothing to print is refused" with scenarios {
   with_server(() => {
     expect send_until_closed("PRINTER desk\nDATA\n.\n")

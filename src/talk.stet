@@ -42,6 +42,15 @@ fn converse(edit connection: listener.Connection) {
 fn take_job(edit connection: listener.Connection, printer: Printer) {
   claim before read_document(_, _) { Ticket.add_requirement never failed }
 
+  // The job's pages are the ones that were laid out for its own paper and sides.
+  claim before reply.quote(_, quoted) {
+    any read_document(_, page_size) returned pages {
+      pages == quoted.pages
+        and page_size
+          == document.page_size(quoted.agreement.settings.paper, quoted.agreement.settings.sides)
+    }
+  }
+
   // Only the job that was quoted is printed, once, and only if the caller's last word was CONFIRM.
   claim before print(_, confirmed) {
     reply.quote(job: confirmed) returned _ and last read_command returned :confirm

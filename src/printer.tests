@@ -1,0 +1,15 @@
+fn millimeters(width: Int, height: Int) -> (Int, Int) { (width * 10, height * 10) }
+fn half_inches(width: Int, height: Int) -> (Int, Int) { (width * 127, height * 127) }
+
+// The A sizes are ISO 216's, and the others are 8.5 by 11, 8.5 by 14 and 11 by 17 inches.
+test "each paper has its standard size" {
+  paper = each(Paper.all)
+  expect (paper.width, paper.height) == match paper {
+    :a3 => millimeters(297, 420)
+    :a4 => millimeters(210, 297)
+    :a5 => millimeters(148, 210)
+    :letter => half_inches(17, 22)
+    :legal => half_inches(17, 28)
+    :tabloid => half_inches(22, 34)
+  }
+}
