@@ -83,6 +83,35 @@ test "quotes the settings, the dropped preferences and the sheets" with scenario
   })
 }
 
+test "a requirement holds against any preference, and against a later requirement" with scenarios {
+  with_server(() => {
+    for (required, other) in [
+      ("paper=a4", "paper=a3"),
+      ("paper=a3", "paper=a4"),
+      ("sides=one", "sides=two"),
+      ("sides=two", "sides=one"),
+      ("staple=no", "staple=yes"),
+      ("staple=yes", "staple=no"),
+      ("punch=no", "punch=yes"),
+      ("punch=yes", "punch=no"),
+    ] {
+      job = "PRINTER press\nPREFER {other}\nREQUIRE {required}\nDATA\na\n.\nCANCEL\nQUIT\n"
+      replies = send_until_closed(job).lines()
+      expect replies[4].words().has(required)
+      expect replies[5] == "DROPPED {other} conflict"
+      expect send_until_closed("PRINTER press\nREQUIRE {required}\nREQUIRE {other}\n")
+        == "OK\nOK\nERROR conflict press can't combine {other} with {required}\n"
+    }
+  })
+}
+
+test "a later PAGES or COPIES replaces an earlier one" with scenarios {
+  with_server(() => {
+    expect printed("a", "PAGES 1-2\nCOPIES 3\nPAGES 3\nCOPIES 1\n", numbered_pages(4))
+      == "SHEET 1 COPY 1\nFRONT PAGE 3\n|p3\nOK printed sheets=1\n"
+  })
+}
+
 test "the text is wrapped for the page that was agreed" with scenarios {
   with_server(() => {
     // These fill one flat page, and take two rows each on the half-size pages of a booklet.

@@ -5,7 +5,7 @@ import server/listener
 import ./command { Command }
 import ./document { Page, PageSize, Paginator }
 import ./job { Copies, Job }
-import ./printer { Printer }
+import ./printer { Choice, Printer }
 import ./ranges { Range }
 import ./refusal { Refusal }
 import ./reply
@@ -41,6 +41,35 @@ fn converse(edit connection: listener.Connection) {
 
 fn take_job(edit connection: listener.Connection, printer: Printer) {
   claim before read_document(_, _) { Ticket.add_requirement never failed }
+
+  // The printer can do the job, which meets every REQUIRE that the caller sent.
+  claim before reply.quote(quoting, quoted) {
+    quoting == printer and printer.supports(quoted.agreement.settings)
+  }
+
+  claim before print(_, confirmed) {
+    every read_command returned sent {
+      if sent is :required(choice) { confirmed.agreement.settings.meets(choice) }
+    }
+  }
+
+  // Each PREFER is granted, or else it's among those that the quote names as dropped.
+  claim before print(_, confirmed) {
+    every read_command returned sent {
+      if sent is :preferred(choice) {
+        confirmed.agreement.settings.meets(choice) != confirmed.agreement.dropped.has(choice)
+      }
+    }
+  }
+
+  // The job is made from the order that was read, and from nothing else.
+  claim before reply.quote(_, quoted) {
+    any read_order returned some(order) {
+      quoted.agreement == order.ticket.negotiate()
+        and quoted.selected == ranges.select(order.wanted, quoted.pages.size)
+        and quoted.copies == order.copies
+    }
+  }
 
   // The job's pages are the ones that were laid out for its own paper and sides.
   claim before reply.quote(_, quoted) {
@@ -81,8 +110,17 @@ data Order { ticket: Ticket, wanted: List<Range> = [ranges.every_page], copies: 
 
 // Reads a job's options, up to DATA. Returns none if the caller cancels.
 fn read_order(edit connection: listener.Connection, printer: Printer) -> Order? {
+  claim if succeeds and result is some(order) {
+    order.ticket.printer == printer and is_order_of(order, commands_read())
+  }
+
+  claim if succeeds and result is some(order) { has_every_choice(order.ticket) }
+
   var order = Order { ticket: Ticket(printer) }
   loop {
+    invariant order.ticket.printer == printer and is_order_of(order, commands_read())
+    invariant has_every_choice(order.ticket)
+
     connection.send("OK\n")
     match read_command(edit connection) {
       :required(choice) => order.ticket.add_requirement(choice)
@@ -94,6 +132,45 @@ fn read_order(edit connection: listener.Connection, printer: Printer) -> Order? 
       else => fail Refusal(:out_of_order, "expected REQUIRE, PREFER, PAGES, COPIES, DATA or CANCEL")
     }
   }
+}
+
+spec fn commands_read() -> [Command] { read_command.calls.filter_map(call => call.result) }
+
+spec fn has_every_choice(ticket: Ticket) -> Bool {
+  every read_command returned sent {
+    match sent {
+      :required(choice) => ticket.required.has(choice)
+      :preferred(choice) => ticket.preferred.has(choice)
+      else => true
+    }
+  }
+}
+
+// Whether the order has all that these commands ask for, and nothing more.
+spec fn is_order_of(order: Order, commands: [Command]) -> Bool {
+  (every choice: Choice {
+    order.ticket.required.has(choice) == commands.has(:required(choice))
+  })
+    and order.ticket.preferred == preferences(commands)
+    and order.wanted == last_pages(commands)
+    and order.copies == last_copies(commands)
+}
+
+// Each preference counts from where it's first sent.
+spec fn preferences(commands: [Command]) -> [Choice] {
+  last = commands.last() else return []
+  earlier = preferences(commands[..commands.size - 1])
+  if last is :preferred(choice) and not earlier.has(choice) { earlier + [choice] } else { earlier }
+}
+
+spec fn last_pages(commands: [Command]) -> [Range] {
+  last = commands.last() else return [ranges.every_page]
+  if last is :pages(wanted) { wanted } else { last_pages(commands[..commands.size - 1]) }
+}
+
+spec fn last_copies(commands: [Command]) -> Int {
+  last = commands.last() else return 1
+  if last is :copies(copies) { copies } else { last_copies(commands[..commands.size - 1]) }
 }
 
 fn read_document(edit connection: listener.Connection, page_size: PageSize) -> List<Page> {
