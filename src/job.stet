@@ -17,6 +17,11 @@ pub type Job {
   pub readonly copies: Copies,
 }
   claim sheets.reads_as(@sheets, @selected)
+  claim every page in @selected { page <= @pages.size }
+
+  // The sheets are of the kind that was agreed, and none of them is wasted.
+  claim every sheet in @sheets { sheets.sides_of(sheet) == @agreement.settings.sides }
+  claim @sheets.size == sheets.fewest_sheets(@selected.size, @agreement.settings.sides)
 
 pub fn Job.new(
   take agreement: Agreement,
@@ -42,4 +47,8 @@ pub fn Job.new(
 }
 
 // The number of sheets in all the copies.
-pub fn Job.sheet_count(self) -> Int { @sheets.size * @copies }
+pub fn Job.sheet_count(self) -> Int {
+  claim result == @copies * sheets.fewest_sheets(@selected.size, @agreement.settings.sides)
+
+  @sheets.size * @copies
+}

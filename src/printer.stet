@@ -48,6 +48,10 @@ Choice is Shown {
 }
 
 pub fn Settings.meets(self, choice: Choice) -> Bool {
+  // The claims about requirements and preferences all rest on this function.
+  claim result
+    == [Choice.paper(@paper), :sides(@sides), :staple(@staple), :punch(@punch)].has(choice)
+
   match choice {
     :paper(paper) => @paper == paper
     :sides(sides) => @sides == sides

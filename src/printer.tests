@@ -13,3 +13,22 @@ test "each paper has its standard size" {
     :tabloid => half_inches(22, 34)
   }
 }
+
+// This is the table in README.md.
+fn is_documented(printer: Printer, settings: Settings) -> Bool {
+  Settings { paper, sides, staple, punch } = settings
+  match printer {
+    :desk => paper is :a4 | :letter and sides is :one and staple is :no and punch is :no
+    :office => paper is :a4 | :a5 | :letter | :legal
+      and punch is :no
+      and not (sides is :booklet and (staple is :yes or paper is :a5))
+    :press => paper is :a4 | :a3 | :letter | :tabloid and not (sides is :booklet and punch is :yes)
+  }
+}
+
+test "each printer can do just what README.md says" {
+  printer = each(Printer.all)
+  for settings in all_settings {
+    expect printer.supports(settings) == is_documented(printer, settings)
+  }
+}

@@ -24,6 +24,7 @@ pub fn arrange(pages: [PageNumber], sides: Sides) -> List<Sheet> {
   claim reads_as(result, pages)
   claim pages.size <= reading_order(result).size < pages.size + pages_per_sheet(sides)
   claim every sheet in result { sides_of(sheet) == sides }
+  claim result.size == fewest_sheets(pages.size, sides)
 
   count = pages.size.ceil_div(pages_per_sheet(sides))
   sheets = List.filled_by(count, at => sheet_at(pages, sides, at, count))
@@ -68,7 +69,15 @@ pub spec fn reads_as(sheets: [Sheet], pages: [PageNumber]) -> Bool {
   }
 }
 
-spec fn sides_of(sheet: Sheet) -> Sides {
+pub spec fn fewest_sheets(page_count: Int, sides: Sides) -> Int {
+  match sides {
+    :one => page_count
+    :two => (page_count + 1) / 2
+    :booklet => (page_count + 3) / 4
+  }
+}
+
+pub spec fn sides_of(sheet: Sheet) -> Sides {
   match sheet {
     :one_sided(_) => :one
     :two_sided(_, _) => :two

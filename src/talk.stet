@@ -29,6 +29,8 @@ pub fn handle_connection(edit connection: listener.Connection) {
 }
 
 fn converse(edit connection: listener.Connection) {
+  claim before take_job(_, printer) { last read_command returned :printer(printer) }
+
   loop {
     match read_command(edit connection) {
       :list_printers => connection.send(reply.printers())
