@@ -1,7 +1,7 @@
 // The text of the replies. The last line of a reply, and no other, starts with OK or ERROR.
 import ./document { Page }
 import ./job { Job }
-import ./printer { Printer }
+import ./printer { Choice, Printer, Settings }
 import ./refusal { Refusal }
 import ./sheets { Sheet, Slot }
 
@@ -27,6 +27,12 @@ fn distinct_names(names: [Str]) -> Text {
 }
 
 pub fn quote(printer: Printer, job: Job) -> Text {
+  claim result.bytes
+    == settings_line(job.agreement.settings)
+      + job.agreement.dropped.flat_map(choice => dropped_line(printer, choice))
+      + "PAGES {job.selected.size} OF {job.pages.size}\n".bytes
+      + "OK quote sheets={job.sheets.size * job.copies}\n".bytes
+
   settings = job.agreement.settings
   var text = "SETTINGS paper={settings.paper.name} sides={settings.sides.name}"
   text.add(" staple={settings.staple.name} punch={settings.punch.name}\n")
@@ -38,6 +44,17 @@ pub fn quote(printer: Printer, job: Job) -> Text {
   text.add("PAGES {job.selected.size} OF {job.pages.size}\n")
   text.add("OK quote sheets={job.sheet_count()}\n")
   text
+}
+
+// Each setting is spelled as the choice that a caller would send to ask for it.
+spec fn settings_line(settings: Settings) -> [u8] {
+  Settings { paper, sides, staple, punch } = settings
+  "SETTINGS {Choice.paper(paper)} {Choice.sides(sides)} {Choice.staple(staple)} {Choice.punch(punch)}\n".bytes
+}
+
+spec fn dropped_line(printer: Printer, choice: Choice) -> [u8] {
+  is_possible = any settings: Settings { printer.supports(settings) and settings.meets(choice) }
+  "DROPPED {choice} {if is_possible { "conflict" } else { "unsupported" }}\n".bytes
 }
 
 // `number` counts the sheets of the whole job, from 1.

@@ -89,6 +89,17 @@ fn take_job(edit connection: listener.Connection, printer: Printer) {
 
   claim print.calls.size <= 1
 
+  // The quote's text was sent as it is, and the CONFIRM was read after that.
+  claim before print(_, confirmed) {
+    any reply.quote(_, quoted) returned text {
+      quoted == confirmed and listener.Connection.send(bytes: text.bytes) returned _
+    }
+  }
+
+  claim before print(_, _) {
+    after listener.Connection.send returned _ { read_command called }
+  }
+
   Order { ticket, wanted, copies } =
     read_order(edit connection, printer) else return connection.send("OK canceled\n")
 
