@@ -1,4 +1,6 @@
 // Lays a document out in pages, a line at a time as it arrives.
+part proofs/document
+
 import ./printer { Paper, Sides }
 import ./refusal { Refusal }
 import ./wrap { Columns }
@@ -43,18 +45,48 @@ spec fn fits_paper(columns: Int, rows: Int, paper: Paper, sides: Sides) -> Bool 
 // Each row of a page ends in a newline.
 pub type Page = Text
 
+pub spec fn chars_of(text: Str) -> [Char] { text.chars.remaining() }
+
+spec fn split_rows(chars: [Char]) -> [List<Char>] { chars.split_where(char => char == '\n') }
+spec fn has_whole_rows(page: Str) -> Bool { page.is_empty() or chars_of(page).last() == '\n' }
+
+// The rows that a reader finds in the page's text.
+pub spec fn rows_of(page: Str) -> [List<Char>] {
+  pieces = split_rows(chars_of(page))
+  pieces[..pieces.size - 1]
+}
+
+pub spec fn all_rows(pages: [Page]) -> [List<Char>] { pages.flat_map(page => rows_of(page)) }
+
+// Whether the page has only whole rows, and they're inside its edges.
+pub spec fn fits(page: Str, size: PageSize) -> Bool {
+  has_whole_rows(page)
+    and rows_of(page).size <= size.rows
+    and every row in rows_of(page) { wrap.width(row) <= size.columns }
+}
+
 pub type Paginator {
-  page_size: PageSize,
+  pub readonly page_size: PageSize,
   pages: List<Page> = [],
   open_page: Page = "",
   open_rows: Size = 0,
   size: Size = 0,
 }
+  claim every page in @pages { fits(page, @page_size) }
+  claim fits(@open_page, @page_size) and @open_rows == rows_of(@open_page).size
+
+// All the rows so far, as a reader of the pages would find them.
+pub spec fn Paginator.rows(self) -> [List<Char>] { all_rows(@pages) + rows_of(@open_page) }
 
 pub fn Paginator.new(page_size: PageSize) -> Paginator { Paginator { page_size } }
 
 // Adds a line of the document, which comes without its line ending.
 pub fn Paginator.add_line(edit self, bytes: [u8]) fails Refusal {
+  claim @page_size == old @page_size
+
+  // Each row that comes from wrapping is added once, in order, and no other is.
+  claim if succeeds { @rows() == (old self).rows() + rows_wrapped() }
+
   // A tab counts at its widest, so that the limit also bounds the memory that the pages take.
   @size += bytes.size + 1 + bytes.count(byte => byte == '\t') * (wrap.tab_width - 1)
   if @size > max_size {
@@ -63,28 +95,76 @@ pub fn Paginator.add_line(edit self, bytes: [u8]) fails Refusal {
 
   parts = printable_text(bytes).split(form_feed).list()
   for at, part in parts {
+    invariant @page_size == old @page_size and @rows() == (old self).rows() + rows_wrapped()
+
     if at > 0 { @end_page() }
 
     // A form feed with no text beside it doesn't leave an empty row.
     if part.is_empty() and parts.size > 1 { continue }
-    for row in wrap.into_rows(wrap.expand_tabs(part), @page_size.columns) { @add_row(row) }
+    proof has_no_newline(part)
+    @add_rows(wrap.into_rows(wrap.expand_tabs(part), @page_size.columns))
   }
 }
 
+spec fn rows_wrapped() -> [List<Char>] {
+  wrap.into_rows.calls.flat_map(call => call.result else [])
+}
+
 pub fn Paginator.finish(take self) -> List<Page> fails Refusal {
+  claim if succeeds { all_rows(result) == (old self).rows() }
+  claim if succeeds {
+    every page in result { fits(page, old @page_size) }
+  }
+
   if @open_rows > 0 { @end_page() }
   @pages
 }
 
+fn Paginator.add_rows(edit self, rows: [List<Char>]) fails Refusal {
+  proved require every row in rows { wrap.width(row) <= @page_size.columns and not row.has('\n') }
+  claim @page_size == old @page_size
+  claim if succeeds { @rows() == (old self).rows() + rows }
+
+  for at, row in rows {
+    invariant @page_size == old @page_size and @rows() == (old self).rows() + rows[..at]
+
+    @add_row(row)
+  }
+}
+
 // A full page stays open until there's another row, so a form feed after it adds no blank page.
 fn Paginator.add_row(edit self, row: [Char]) fails Refusal {
+  proved require wrap.width(row) <= @page_size.columns and not row.has('\n')
+  claim @page_size == old @page_size
+  claim if succeeds { @rows() == (old self).rows() + [row] }
+
+  // A row goes on a new page only if the open one is full.
+  claim if rows_of(old @open_page).size < @page_size.rows { succeeds and @pages == old @pages }
+
   if @open_rows == @page_size.rows { @end_page() }
-  for char in row { @open_page.push_char(char) }
-  @open_page.push('\n')
+  write_row(edit @open_page, row)
   @open_rows += 1
 }
 
+fn write_row(edit page: Page, row: [Char]) {
+  proved require has_whole_rows(page) and not row.has('\n')
+  claim has_whole_rows(page) and rows_of(page) == rows_of(old page) + [row]
+
+  for at, char in row {
+    invariant chars_of(page) == chars_of(old page) + row[..at]
+
+    page.push_char(char)
+  }
+
+  page.push('\n')
+  prove chars_of(page) == chars_of(old page) + row + ['\n']
+  proof reads_back_row(chars_of(old page), row)
+}
+
 fn Paginator.end_page(edit self) fails Refusal {
+  claim @page_size == old @page_size
+  claim if succeeds { @pages == old @pages + [old @open_page] and @open_page == "" }
+
   if @pages.size == max_pages {
     fail Refusal(:too_large, "the document is over {max_pages} pages")
   }
@@ -94,6 +174,8 @@ fn Paginator.end_page(edit self) fails Refusal {
 }
 
 fn printable_text(bytes: [u8]) -> Str fails Refusal {
+  claim if succeeds { result.bytes == bytes and not result.has('\n') }
+
   text = bytes.utf8() else fail Refusal(:bad_text, "the document isn't UTF-8")
   for char in text.chars {
     if is_control(char) and char != '\t' and char != form_feed {

@@ -73,6 +73,14 @@ fn take_job(edit connection: listener.Connection, printer: Printer) {
     }
   }
 
+  // No text runs off the agreed paper.
+  claim before print(_, confirmed) {
+    settings = confirmed.agreement.settings
+    every page in confirmed.pages {
+      document.fits(page, document.page_size(settings.paper, settings.sides))
+    }
+  }
+
   // The job's pages are the ones that were laid out for its own paper and sides.
   claim before reply.quote(_, quoted) {
     any read_document(_, page_size) returned pages {
@@ -187,8 +195,14 @@ spec fn last_copies(commands: [Command]) -> Int {
 }
 
 fn read_document(edit connection: listener.Connection, page_size: PageSize) -> List<Page> {
+  claim if succeeds {
+    every page in result { document.fits(page, page_size) }
+  }
+
   var paginator = Paginator(page_size)
   loop {
+    invariant paginator.page_size == page_size
+
     line = connection.read_line(max_line_size)
     if line == "." { return paginator.finish() }
 

@@ -8,8 +8,13 @@ pub type Columns = Int where it >= 2
 
 // Replaces each tab with the spaces that reach the next tab stop.
 pub fn expand_tabs(line: Str) -> List<Char> {
+  claim ink(result) == visible(line.chars.remaining())
+  claim every char in result { char == ' ' or line.chars.remaining().has(char) }
+
   var chars = List<Char>(), column = 0
   for char in line.chars {
+    invariant ink(chars) + visible(_rest.chars.remaining()) == visible(line.chars.remaining())
+
     if char == '\t' {
       spaces = tab_width - column % tab_width
       chars.grow_by(spaces, ' ')
@@ -28,6 +33,9 @@ pub fn expand_tabs(line: Str) -> List<Char> {
 pub fn into_rows(line: [Char], columns: Columns) -> List<List<Char>> {
   claim every row in result { width(row) <= columns }
   claim result.flat_map(row => ink(row)) == ink(line)
+  claim every row in result {
+    every char in row { line.has(char) }
+  }
 
   var rows = List<List<Char>>(), start = 0
   while start < line.size {
@@ -43,8 +51,10 @@ pub fn into_rows(line: [Char], columns: Columns) -> List<List<Char>> {
   rows
 }
 
-spec fn width(chars: [Char]) -> Int { chars.sum(char => unicode.char_width(char)) }
-spec fn ink(chars: [Char]) -> [Char] { chars.filter(char => char != ' ') }
+pub spec fn width(chars: [Char]) -> Int { chars.sum(char => unicode.char_width(char)) }
+pub spec fn ink(chars: [Char]) -> [Char] { chars.filter(char => char != ' ') }
+
+pub spec fn visible(chars: [Char]) -> [Char] { chars.filter(char => char != ' ' and char != '\t') }
 
 // Returns how many characters go in the next row, which is only 0 if the first is a space.
 fn break_position(chars: [Char], columns: Columns) -> Size {
