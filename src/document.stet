@@ -58,6 +58,14 @@ pub spec fn rows_of(page: Str) -> [List<Char>] {
 
 pub spec fn all_rows(pages: [Page]) -> [List<Char>] { pages.flat_map(page => rows_of(page)) }
 
+pub spec fn ink_of_rows(rows: [List<Char>]) -> [Char] { rows.flat_map(row => wrap.ink(row)) }
+
+// What a line that was sent has to leave on the paper: all but its spaces, tabs and form feeds.
+pub spec fn ink_of_line(bytes: [u8]) -> [Char] {
+  text = bytes.utf8() else return []
+  chars_of(text).filter(char => char != ' ' and char != '\t' and char != form_feed)
+}
+
 // Whether the page has only whole rows, and they're inside its edges.
 pub spec fn fits(page: Str, size: PageSize) -> Bool {
   has_whole_rows(page)
@@ -87,15 +95,24 @@ pub fn Paginator.add_line(edit self, bytes: [u8]) fails Refusal {
   // Each row that comes from wrapping is added once, in order, and no other is.
   claim if succeeds { @rows() == (old self).rows() + rows_wrapped() }
 
+  // None of the line's text is lost, and none is added.
+  claim if succeeds {
+    bytes.utf8() is not none
+      and ink_of_rows(@rows()) == ink_of_rows((old self).rows()) + ink_of_line(bytes)
+  }
+
   // A tab counts at its widest, so that the limit also bounds the memory that the pages take.
   @size += bytes.size + 1 + bytes.count(byte => byte == '\t') * (wrap.tab_width - 1)
   if @size > max_size {
     fail Refusal(:too_large, "the document is over {max_size} bytes")
   }
 
-  parts = printable_text(bytes).split(form_feed).list()
+  text = printable_text(bytes)
+  parts = text.split(form_feed).list()
+  proof parts_keep_ink(text, parts)
   for at, part in parts {
     invariant @page_size == old @page_size and @rows() == (old self).rows() + rows_wrapped()
+    invariant ink_of_rows(@rows()) == ink_of_rows((old self).rows()) + ink_of_parts(parts[..at])
 
     if at > 0 { @end_page() }
 

@@ -199,9 +199,17 @@ fn read_document(edit connection: listener.Connection, page_size: PageSize) -> L
     every page in result { document.fits(page, page_size) }
   }
 
+  // The pages have the text of every line before the closing dot, in order, and no other.
+  claim if succeeds {
+    document.ink_of_rows(document.all_rows(result)) == ink_received()
+      and last listener.Connection.read_line returned line
+      and line == "."
+  }
+
   var paginator = Paginator(page_size)
   loop {
     invariant paginator.page_size == page_size
+    invariant document.ink_of_rows(paginator.rows()) == ink_received()
 
     line = connection.read_line(max_line_size)
     if line == "." { return paginator.finish() }
@@ -209,6 +217,16 @@ fn read_document(edit connection: listener.Connection, page_size: PageSize) -> L
     // A leading dot is doubled, as in SMTP. One that a caller forgot to double is kept.
     paginator.add_line(if line.starts_with("..") { line[1..] } else { line[..] })
   }
+}
+
+spec fn ink_received() -> [Char] {
+  listener.Connection.read_line.calls.flat_map(call => ink_sent(call.result else []))
+}
+
+// The closing dot and the first of two leading dots are the protocol's, and not the document's.
+spec fn ink_sent(line: [u8]) -> [Char] {
+  is_escaped = line.size >= 2 and line[0] == '.' and line[1] == '.'
+  document.ink_of_line(if line == "." or is_escaped { line[1..] } else { line })
 }
 
 // Sends the copies one after another. Only one sheet's text is held at a time.
