@@ -59,6 +59,8 @@ spec fn dropped_line(printer: Printer, choice: Choice) -> [u8] {
 
 // `number` counts the sheets of the whole job, from 1.
 pub fn layout(number: Int, copy_number: Int, sheet: Sheet, pages: [Page]) -> Text {
+  claim result.bytes == "SHEET {number} COPY {copy_number}\n".bytes + sheet_lines(sheet, pages)
+
   var text = "SHEET {number} COPY {copy_number}\n"
   match sheet {
     :one_sided(front) => add_slot(edit text, "FRONT", front, pages)
@@ -79,10 +81,30 @@ pub fn layout(number: Int, copy_number: Int, sheet: Sheet, pages: [Page]) -> Tex
 
 // Each row starts with a bar, so that a document's text can't pass for a line of the protocol.
 fn add_slot(edit text: Text, place: Str, slot: Slot, pages: [Page]) {
+  claim text.bytes == (old text).bytes + slot_lines(place, slot, pages)
+
   :page(number) = slot else return text.add("{place} BLANK\n")
   text.add("{place} PAGE {number}\n")
   for row in pages[number - 1].split_inclusive('\n') {
     text.push('|')
     text.add(row)
   }
+}
+
+spec fn sheet_lines(sheet: Sheet, pages: [Page]) -> [u8] {
+  match sheet {
+    :one_sided(front) => slot_lines("FRONT", front, pages)
+    :two_sided(front, back) => slot_lines("FRONT", front, pages) + slot_lines("BACK", back, pages)
+    :folded(front, back) => slot_lines("FRONT LEFT", front.left, pages)
+      + slot_lines("FRONT RIGHT", front.right, pages)
+      + slot_lines("BACK LEFT", back.left, pages)
+      + slot_lines("BACK RIGHT", back.right, pages)
+  }
+}
+
+// A page's number is followed by all of that page's rows.
+spec fn slot_lines(place: Str, slot: Slot, pages: [Page]) -> [u8] {
+  :page(number) = slot else return "{place} BLANK\n".bytes
+  page = pages.get(number - 1) else return []
+  "{place} PAGE {number}\n".bytes + page.split_inclusive('\n').flat_map(row => "|{row}".bytes)
 }

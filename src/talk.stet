@@ -239,6 +239,13 @@ fn print(edit connection: listener.Connection, confirmed: Job) {
       and pages == confirmed.pages
   }
 
+  // Nothing else is sent but the closing line, which counts the sheets that really went.
+  claim if succeeds {
+    listener.Connection.send.calls.size == send_sheet.calls.size + 1
+      and last listener.Connection.send(_, bytes) returned _
+      and bytes == "OK printed sheets={send_sheet.calls.size}\n".bytes
+  }
+
   per_copy = confirmed.sheets.size
   for at in 0..confirmed.sheet_count() {
     send_sheet(
@@ -260,6 +267,12 @@ fn send_sheet(
   sheet: Sheet,
   pages: [Page],
 ) {
+  // This sheet's layout is sent once, and nothing else is.
+  claim if succeeds { listener.Connection.send.calls.size == 1 }
+  claim before listener.Connection.send(_, bytes) {
+    bytes == reply.layout(number, copy_number, sheet, pages).bytes
+  }
+
   // Sending never waits for a caller that reads quickly, so the others need to be given a turn.
   if not tasks.yield_now() { fail listener.EndReason.aborted }
   connection.send(reply.layout(number, copy_number, sheet, pages))
