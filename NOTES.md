@@ -23,8 +23,8 @@
 - A line breaks at the last space that fits, and a word is split only if it's wider than the page.
   Spaces at a break or at the end of a line are dropped, as is an indent that its first word doesn't
   fit after. Other spaces are kept.
-- Tabs stop every eight columns of the line as it was sent. A wide character takes two columns, and a
-  combining mark takes none.
+- Tabs stop every eight columns of the line as it was sent, counting from its start or its last form
+  feed. A wide character takes two columns, and a combining mark takes none.
 - A form feed ends the page, even an empty one, so a leading form feed makes a blank first page. One
   that follows a full page or ends the document adds no extra page.
 - A line that starts with a single dot, and has more after it, is printed as it is.

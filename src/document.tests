@@ -1,3 +1,5 @@
+import ./model { Piece, spelling }
+
 const small = PageSize { columns: 5, rows: 2 }
 
 fn paginate(lines: [Str], size: PageSize = small) -> List<Page> {
@@ -50,18 +52,6 @@ test "a document may have 8 MiB, in which a tab counts as eight bytes" {
   expect paginator.add_line("") fails Refusal { code: :too_large, .. }
 }
 
-type Piece = letter | word | wide | space | tab | newline | feed
-
-table spelling(piece: Piece) -> Str {
-  :letter  => "a"
-  :word    => "bcd"
-  :wide    => "日"
-  :space   => " "
-  :tab     => "\t"
-  :newline => "\n"
-  :feed    => "\u{c}"
-}
-
 fn visible(text: Str) -> List<Char> { text.char_list().filter(char => not char.is_space()) }
 
 test "the pages have all of the text, in order and inside their edges" (pieces: List<Piece>) {
@@ -70,6 +60,30 @@ test "the pages have all of the text, in order and inside their edges" (pieces: 
   expect visible(pages.join("")) == visible(text)
   for page in pages {
     expect page.lines().size <= small.rows
-    expect page.lines().all(row => row.char_count() + row.count("日") <= small.columns)
+    expect page.lines().all(row => model.width(row) <= small.columns)
+  }
+}
+
+type FewColumns = Int where 2 <= it <= 20
+type FewRows = Int where 1 <= it <= 4
+
+test "the pages are the model's" (pieces: List<Piece>, columns: FewColumns, rows: FewRows) {
+  text = pieces.map(piece => spelling(piece)).join("")
+  expect paginate(text.split('\n').list(), PageSize { columns, rows })
+    == model.pages_of(text + "\n", columns, rows).map(page => page.map(row => "{row}\n").join(""))
+}
+
+test "a form feed starts the tab stops again" {
+  expect paginate(["abc\u{c}\tx"], PageSize { columns: 20, rows: 2 }) == ["abc\n", "        x\n"]
+}
+
+test "every control character but a tab and a form feed is refused" {
+  for code in 0..0x2100 {
+    char = Char.of(u32(code)) else panic("not a character")
+    if code is 0..=8 | 10 | 11 | 13..=31 | 127..=159 | 0x2028 | 0x2029 {
+      expect paginate(["a{char}"]) fails Refusal { code: :bad_text, .. }
+    } else {
+      expect paginate(["a{char}"]).size == 1
+    }
   }
 }
