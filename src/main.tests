@@ -1,6 +1,7 @@
 // These tests run the real main on a simulated network and clock.
 import tasks
 import server/scenarios { checkpoint, send_sigterm, wait, write_bytes }
+import ./model
 
 fn with_server(scenario: fn()) {
   scenarios.run(main, settings: ["--listen", "127.0.0.1:8090"], scenario)
@@ -246,6 +247,41 @@ test "one confirmation prints the quoted job once" with scenarios {
     expect send_until_closed(job + "CONFIRM\nCONFIRM\n").ends_with("OK printed sheets=1\n{no_job}")
     expect send_until_closed(job + "COPIES 2\nCONFIRM\n")
       .ends_with("OK quote sheets=1\nERROR out_of_order expected CONFIRM or CANCEL\n")
+  })
+}
+
+fn expect_models_replies(printer: model.Printer, requests: [model.Request], text: Str) {
+  replies = send_until_closed(model.script(printer, requests, text))
+  (before, error) = replies.cut_text("\nERROR ")
+  without_message = if error is some(rest) { "{before}\nERROR {rest.cut(' ').0}" } else { replies }
+  expect without_message == model.replies(printer, requests, text)
+}
+
+type Requests = List<model.Request> where it.size <= 8
+type Pieces = List<model.Piece> where it.size <= 40
+
+test "a whole job gets the model's replies" (
+  printer: model.Printer,
+  requests: Requests,
+  pieces: Pieces,
+) with scenarios {
+  with_server(() => {
+    // Repeating the text makes lines that wrap, and pages that fill up.
+    text = pieces.map(piece => model.spelling(piece)).join("")
+    expect_models_replies(printer, requests, "{text.repeat(5)}\n".repeat(4))
+  })
+}
+
+test "every pair of choices gets the model's replies" with scenarios {
+  printer = each(model.Printer.all)
+  with_server(() => {
+    for a in model.Value.all {
+      for b in model.Value.all {
+        expect_models_replies(printer, [:required(a), :required(b)], "x\n")
+        expect_models_replies(printer, [:preferred(a), :required(b)], "x\n")
+        expect_models_replies(printer, [:preferred(a), :preferred(b)], "x\n")
+      }
+    }
   })
 }
 

@@ -69,3 +69,185 @@ pub fn pages_of(text: Str, columns: Int, height: Int) -> List<List<Text>> {
 
   pages
 }
+
+pub type Printer = desk | office | press
+
+pub type Value =
+  | a4
+  | a5
+  | a3
+  | letter
+  | legal
+  | tabloid
+  | one
+  | two
+  | booklet
+  | stapled
+  | unstapled
+  | punched
+  | unpunched
+
+pub type Few = Int where 1 <= it <= 3
+pub type PageNumber = Int where 1 <= it <= 9
+pub type Span = single(PageNumber) | between(PageNumber, PageNumber) | onward(PageNumber)
+pub type Request = required(Value) | preferred(Value) | pages(Span, Span) | copies(Few)
+
+table option_of(value: Value) -> Str {
+  :a4 or :a5 or :a3 or :letter or :legal or :tabloid => "paper"
+  :one or :two or :booklet                           => "sides"
+  :stapled or :unstapled                             => "staple"
+  :punched or :unpunched                             => "punch"
+}
+
+fn choice_text(value: Value) -> Text {
+  name = match value {
+    :stapled | :punched => "yes"
+    :unstapled | :unpunched => "no"
+    else => value.name
+  }
+
+  "{option_of(value)}={name}"
+}
+
+fn span_text(span: Span) -> Text {
+  match span {
+    :single(page) => "{page}"
+    :between(a, b) => "{min(a, b)}-{max(a, b)}"
+    :onward(page) => "{page}-"
+  }
+}
+
+fn covers(span: Span, page: Int) -> Bool {
+  match span {
+    :single(only) => page == only
+    :between(a, b) => min(a, b) <= page <= max(a, b)
+    :onward(first) => page >= first
+  }
+}
+
+// All that a caller sends for a job, with the document's leading dots doubled.
+pub fn script(printer: Printer, requests: [Request], text: Str) -> Text {
+  options = requests.map(request => match request {
+    :required(value) => "REQUIRE {choice_text(value)}\n"
+    :preferred(value) => "PREFER {choice_text(value)}\n"
+    :pages(a, b) => "PAGES {span_text(a)},{span_text(b)}\n"
+    :copies(count) => "COPIES {count}\n"
+  })
+
+  body = "DATA\n{text}".replace("\n.", "\n..")
+  "PRINTER {printer.name}\n{options.join("")}{body}.\nCONFIRM\nQUIT\n"
+}
+
+fn can_do(printer: Printer, values: [Value]) -> Bool {
+  lacks: List<Value> = match printer {
+    :desk => [:a5, :a3, :legal, :tabloid, :two, :booklet, :stapled, :punched]
+    :office if values.has(:booklet) => [:a3, :tabloid, :punched, :stapled, :a5]
+    :office => [:a3, :tabloid, :punched]
+    :press if values.has(:booklet) => [:a5, :legal, :punched]
+    :press => [:a5, :legal]
+  }
+
+  values.all(a => not lacks.has(a) and values.all(b => a == b or option_of(a) != option_of(b)))
+}
+
+fn reason(printer: Printer, value: Value) -> Text {
+  if can_do(printer, [value]) { "conflict" } else { "unsupported" }
+}
+
+// The columns and the rows.
+table page_size(paper: Value, sides: Value) -> (Int, Int) {
+  :a4      | :booklet => (58, 43)
+  :a3      | :booklet => (87, 64)
+  :letter  | :booklet => (54, 45)
+  :legal   | :booklet => (72, 45)
+  :tabloid | :booklet => (90, 60)
+  :a5      | _        => (57, 43)
+  :a3      | _        => (128, 93)
+  :letter  | _        => (90, 60)
+  :legal   | _        => (90, 78)
+  :tabloid | _        => (120, 96)
+  _        | _        => (87, 64)
+}
+
+// Deals out the pages of one copy, and returns each sheet's text.
+fn dealt(sides: Value, pages: [Text]) -> List<Text> {
+  per_sheet = match sides {
+    :booklet => 4
+    :two => 2
+    else => 1
+  }
+
+  var left = copy pages, sheets = List<Text>()
+  while left.size % per_sheet != 0 { left.push("BLANK\n") }
+  while not left.is_empty() {
+    first = left.remove(0)
+    if sides is :booklet {
+      second = left.remove(0)
+      last = left.remove(left.size - 1)
+      last_but_one = left.remove(left.size - 1)
+      sheets.push("FRONT LEFT {last}FRONT RIGHT {first}BACK LEFT {second}BACK RIGHT {last_but_one}")
+    } else if sides is :two {
+      sheets.push("FRONT {first}BACK {left.remove(0)}")
+    } else {
+      sheets.push("FRONT {first}")
+    }
+  }
+
+  sheets
+}
+
+// All that the server replies to `script`, up to the code of any error.
+pub fn replies(printer: Printer, requests: [Request], text: Str) -> Text {
+  var out = "OK\n", granted = List<Value>(), preferred = List<Value>()
+  var spans: List<Span> = [:onward(1)], copies = 1
+  for request in requests {
+    match request {
+      :required(value) => {
+        granted.push(value)
+        if not can_do(printer, granted) { return "{out}ERROR {reason(printer, value)}" }
+      }
+      :preferred(value) => _ = preferred.push_unique(value)
+      :pages(a, b) => spans = [a, b]
+      :copies(count) => copies = count
+    }
+
+    out.add("OK\n")
+  }
+
+  out.add("OK send the document, and then a line with only a dot\n")
+  for value in preferred {
+    if can_do(printer, granted + [value]) { granted.push(value) }
+  }
+
+  defaults: List<Value> = [:a4, :one, :unstapled, :unpunched]
+  settings = defaults.map(
+    plain => granted.first_where(value => option_of(value) == option_of(plain)) else plain
+  )
+  (columns, height) = page_size(settings[0], settings[1])
+  pages = pages_of(text, columns, height)
+  var selected = List<Text>()
+  for at, rows in pages {
+    if spans.any(span => covers(span, at + 1)) {
+      selected.push("PAGE {at + 1}\n" + rows.map(row => "|{row}\n").join(""))
+    }
+  }
+
+  if selected.is_empty() { return "{out}ERROR no_pages" }
+  out.add("SETTINGS {settings.map(value => choice_text(value)).join(" ")}\n")
+  for value in preferred {
+    if not settings.has(value) {
+      out.add("DROPPED {choice_text(value)} {reason(printer, value)}\n")
+    }
+  }
+
+  var layouts = "", count = 0
+  for copy_number in 1..=copies {
+    for sheet in dealt(settings[1], selected) {
+      count += 1
+      layouts.add("SHEET {count} COPY {copy_number}\n{sheet}")
+    }
+  }
+
+  out.add("PAGES {selected.size} OF {pages.size}\nOK quote sheets={count}\n")
+  "{out}{layouts}OK printed sheets={count}\nOK bye\n"
+}
