@@ -58,6 +58,14 @@ test "a requirement that can't be met ends the job at once" with scenarios {
   })
 }
 
+test "a requirement that isn't understood ends the job too" with scenarios {
+  choice = each("color=yes", "punch", "punch=", "punch=maybe", "punch=yes=no")
+  with_server(() => {
+    expect send_until_closed("PRINTER press\nREQUIRE {choice}\nDATA\na\n.\nCONFIRM\n")
+      == "OK\nERROR bad_value no such option or value\n"
+  })
+}
+
 test "options belong to one job" with scenarios {
   with_server(() => {
     expect send("a", "PRINTER desk\nREQUIRE paper=a4\nCANCEL\n") == "OK\nOK\nOK canceled\n"
@@ -250,6 +258,34 @@ test "one confirmation prints the quoted job once" with scenarios {
   })
 }
 
+test "nothing is printed for a CONFIRM that's early, misspelled or cut off" with scenarios {
+  with_server(() => {
+    expect send_until_closed("PRINTER desk\nCONFIRM\nDATA\na\n.\n")
+      == "OK\nERROR out_of_order expected REQUIRE, PREFER, PAGES, COPIES, DATA or CANCEL\n"
+    job = "PRINTER desk\nDATA\na\n.\n"
+    for line in ["", "YES", "CONFIRMED", "CONFIRM no"] {
+      expect send_until_closed("{job}{line}\n").ends_with(
+        "OK quote sheets=1\nERROR bad_command unknown command, or wrong number of arguments\n"
+      )
+    }
+
+    expect send("a", job + "CONFIRM").ends_with("OK quote sheets=1\n")
+    wait(61s)
+    expect send("a", "") == "ERROR timeout waited too long for input\n"
+  })
+}
+
+test "a job that's waiting to be confirmed belongs to its own connection" with scenarios {
+  with_server(() => {
+    expect send("a", "PRINTER desk\nDATA\na\n.\n").ends_with("OK quote sheets=1\n")
+    no_job = "ERROR out_of_order expected PRINTERS, PRINTER or QUIT\n"
+    expect send_until_closed("CONFIRM\n") == no_job
+    expect send("a", "") == ""
+    scenarios.close("a")
+    expect send("a", "CONFIRM\n") == no_job
+  })
+}
+
 fn expect_models_replies(printer: model.Printer, requests: [model.Request], text: Str) {
   replies = send_until_closed(model.script(printer, requests, text))
   (before, error) = replies.cut_text("\nERROR ")
@@ -321,5 +357,37 @@ test "a shutdown doesn't wait for an idle caller" with scenarios {
     expect since.exit_codes() == [0]
     expect checkpoint().at - since.at < 1000
     expect send("a", "") == "ERROR shutting_down try again later\n"
+  })
+}
+
+// Confirms a job of 5,000 sheets, and stops reading partway through them.
+fn start_long_print(connection: Str) {
+  _ = send(connection, "PRINTER desk\nCOPIES 50\nDATA\n" + numbered_pages(100))
+  expect not write_bytes(connection, "CONFIRM\n", 0s).bytes().contains("OK printed")
+}
+
+test "a shutdown lets a job finish printing" with scenarios {
+  with_server(() => {
+    start_long_print("a")
+    tasks.all(
+      () => send_sigterm(),
+      () => {
+        wait(2s)
+        expect send("a", "")
+          .contains("SHEET 5000 COPY 50\nFRONT PAGE 100\n|p100\nOK printed sheets=5000\n")
+      },
+    )
+  })
+}
+
+test "a shutdown resets a job that doesn't finish in time" with scenarios {
+  with_server(() => {
+    start_long_print("a")
+    since = checkpoint()
+    send_sigterm()
+    expect since.exit_codes() == [0]
+    expect checkpoint().at - since.at <= 4000
+    reply = write_bytes("a", "", 1s)
+    expect reply.end is :truncated and not reply.bytes().contains("OK printed")
   })
 }

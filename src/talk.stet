@@ -279,6 +279,13 @@ fn send_sheet(
 }
 
 fn read_command(edit connection: listener.Connection) -> Command {
+  // No line is skipped, and none is taken for another command.
+  claim if succeeds {
+    listener.Connection.read_line.calls.size == 1
+      and last listener.Connection.read_line returned line
+      and command.parse(line) == result
+  }
+
   connection.mark_idle()
   command.parse(connection.read_line(max_line_size))
 }

@@ -37,9 +37,12 @@ pub fn into_rows(line: [Char], columns: Columns) -> List<List<Char>> {
     every char in row { line.has(char) }
   }
 
+  claim terminates
+
   var rows = List<List<Char>>(), start = 0
   while start < line.size {
     invariant rows.flat_map(row => ink(row)) == ink(line[..start])
+    decreases line.size - start
 
     end = start + break_position(line[start..], columns)
     row = without_trailing_spaces(line[start..end])
@@ -59,6 +62,7 @@ pub spec fn visible(chars: [Char]) -> [Char] { chars.filter(char => char != ' ' 
 // Returns how many characters go in the next row, which is only 0 if the first is a space.
 fn break_position(chars: [Char], columns: Columns) -> Size {
   claim result <= chars.size and width(chars[..result]) <= columns
+  claim result > 0 or chars.is_empty() or chars[0] == ' '
 
   var used = 0, last_space: Size? = none
   for at, char in chars {
@@ -74,6 +78,7 @@ fn break_position(chars: [Char], columns: Columns) -> Size {
 
 fn leading_spaces(chars: [Char]) -> Size {
   claim result <= chars.size and ink(chars[..result]) == []
+  claim chars.get(result) != ' '
 
   chars.find_where(char => char != ' ') else chars.size
 }
