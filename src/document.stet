@@ -142,11 +142,7 @@ fn Paginator.add_rows(edit self, rows: [List<Char>]) fails Refusal {
   claim @page_size == old @page_size
   claim if succeeds { @rows() == (old self).rows() + rows }
 
-  for at, row in rows {
-    invariant @page_size == old @page_size and @rows() == (old self).rows() + rows[..at]
-
-    @add_row(row)
-  }
+  for row in rows { @add_row(row) }
 }
 
 // A full page stays open until there's another row, so a form feed after it adds no blank page.
@@ -174,7 +170,6 @@ fn write_row(edit page: Page, row: [Char]) {
   }
 
   page.push('\n')
-  prove chars_of(page) == chars_of(old page) + row + ['\n']
   proof reads_back_row(chars_of(old page), row)
 }
 

@@ -41,6 +41,7 @@ pub fn into_rows(line: [Char], columns: Columns) -> List<List<Char>> {
 
   var rows = List<List<Char>>(), start = 0
   while start < line.size {
+    // The rows so far have all the text before `start`.
     invariant rows.flat_map(row => ink(row)) == ink(line[..start])
     decreases line.size - start
 
