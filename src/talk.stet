@@ -97,6 +97,11 @@ fn take_job(edit connection: listener.Connection, printer: Printer) {
 
   claim print.calls.size <= 1
 
+  // A job that's confirmed is printed in full, unless the connection ends.
+  claim if succeeds {
+    after read_command(_) returned :confirm { print returned _ }
+  }
+
   // The quote's text was sent as it is, and the CONFIRM was read after that.
   claim before print(_, confirmed) {
     any reply.quote(_, quoted) returned text {
@@ -136,6 +141,7 @@ fn read_order(edit connection: listener.Connection, printer: Printer) -> Order? 
   }
 
   claim if succeeds and result is some(order) { has_every_choice(order.ticket) }
+  claim if succeeds { read_command never returned :confirm }
 
   var order = Order { ticket: Ticket(printer) }
   loop {
