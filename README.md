@@ -76,23 +76,43 @@ The error codes are `bad_command`, `bad_value`, `out_of_order`, `unsupported`, `
 
 ## What's proved
 
+The proofs start from the commands once they're parsed, and from the document's lines as they're
+read. They end at the text that's handed to the connection.
+
 - A requirement is refused exactly when the printer can't meet it along with the earlier ones, and
-  the document is then never read. The agreed settings meet every requirement.
-- The dropped preferences are exactly those that the settings don't meet, and none could be granted
-  without giving up an earlier one.
-- The selected pages are exactly the document's pages that are in a range, once each and in order.
-- Someone who turns through a copy's sheets, flat or folded, sees those pages in that order, and
-  then too few blanks to fill a sheet.
-- A job is printed only after its quote and a `CONFIRM`, and at most once. Each copy is those sheets
-  in order, and a job that finishes has sent exactly the number that was worked out for its quote.
-- Wrapping a line keeps all its characters but spaces, in order, and no row is wider than the page.
+  the document is then never read. The job that's printed meets every `REQUIRE` that was sent for it.
+- Every `PREFER` is granted or dropped. The dropped ones are exactly those that the settings don't
+  meet, and none could be granted without giving up one that was sent earlier.
+- The last `PAGES` and the last `COPIES` are the ones that count. The selected pages are exactly the
+  document's pages that are in a range, once each and in order.
+- The pages have every character of the document but its spaces, tabs, form feeds and line endings,
+  once and in order. Each row that comes from wrapping is on them once, in order.
+- No row is wider than its page, and no page has more rows than fit. A page has as many columns and
+  rows as fit inside the margins of the agreed paper, flat or folded.
+- Someone who turns through a copy's sheets sees the selected pages in order, and then too few blanks
+  to fill a sheet. The sheets are one-sided, two-sided or folded, as was agreed.
+- The quote's text gives the agreed settings, each dropped preference with its reason, and the job's
+  numbers of pages and sheets.
+- A job is printed only after its quote was sent and a `CONFIRM` was then read, and at most once.
+  A confirmed job is printed in full, unless its connection ends.
+- Each copy is those sheets in order, and a sheet's layout has the number and all the rows of each
+  page on it. A job that finishes has sent exactly the quoted number of sheets, and says so.
 
 ## What's only tested
 
-Parsing commands and carrying their values through to the job, the printers' abilities and page
-sizes, expanding tabs, where a line breaks, gathering rows into pages, writing the quote and the
-layouts as text, and the limits and timeouts.
+- Parsing commands and ranges, and how an option is spelled in a reply.
+- The papers' sizes and the printers' abilities. The proofs take those tables as they are, so tests
+  compare every entry with the standard sizes and with the table above.
+- Which setting an option gets when nothing is asked for.
+- Where a line breaks, which spaces are kept, tab stops, and what a form feed does.
+- Which documents are accepted. The proofs about text only cover those that are.
+- The list of printers, the errors' codes and text, and that an error closes the connection.
+- The limits, the timeouts and shutdown. Nothing tests the `busy` error.
 
-test/run.py also sends the built server many random jobs at once, folds what comes back, and compares
-it with its own wrapping and paging. Indexes and arithmetic that aren't proved are checked at run
-time, where a failure ends only that connection.
+src/model.tests is a slow, plain version of the server, written from this page and NOTES.md. Tests
+compare the server with it on generated documents and jobs, and on every pair of choices for each
+printer. test/run.py also sends the built server many random jobs at once, folds what comes back, and
+compares it with its own wrapping and paging.
+
+Indexes and arithmetic that aren't proved are checked at run time, where a failure ends only that
+connection. A character's width is the one that Stet's `unicode` library gives it.
