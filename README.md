@@ -94,7 +94,7 @@ read. They end at the text that's handed to the connection.
 - The quote's text gives the agreed settings, each dropped preference with its reason, and the job's
   numbers of pages and sheets.
 - A job is printed only after its quote was sent and a `CONFIRM` was then read, and at most once.
-  A confirmed job is printed in full, unless its connection ends.
+  A confirmed job that ends without an error was printed.
 - Each copy is those sheets in order, and a sheet's layout has the number and all the rows of each
   page on it. A job that finishes has sent exactly the quoted number of sheets, and says so.
 
@@ -104,7 +104,7 @@ read. They end at the text that's handed to the connection.
 - The papers' sizes and the printers' abilities. The proofs take those tables as they are, so tests
   compare every entry with the standard sizes and with the table above.
 - Which setting an option gets when nothing is asked for.
-- Where a line breaks, which spaces are kept, tab stops, and what a form feed does.
+- Where a line breaks, which spaces and blank lines are kept, tab stops, and what a form feed does.
 - Which documents are accepted. The proofs about text only cover those that are.
 - The list of printers, the errors' codes and text, and that an error closes the connection.
 - The limits, the timeouts and shutdown. Nothing tests the `busy` error.

@@ -123,7 +123,7 @@ pub fn Paginator.add_line(edit self, bytes: [u8]) fails Refusal {
   }
 }
 
-spec fn rows_wrapped() -> [List<Char>] {
+pub spec fn rows_wrapped() -> [List<Char>] {
   wrap.into_rows.calls.flat_map(call => call.result else [])
 }
 

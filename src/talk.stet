@@ -143,6 +143,11 @@ fn read_order(edit connection: listener.Connection, printer: Printer) -> Order? 
   claim if succeeds and result is some(order) { has_every_choice(order.ticket) }
   claim if succeeds { read_command never returned :confirm }
 
+  // A REQUIRE is only refused if the ticket refuses it.
+  claim if fails Refusal(_) {
+    not (last read_command returned :required(_)) or Ticket.add_requirement failed _
+  }
+
   var order = Order { ticket: Ticket(printer) }
   loop {
     invariant order.ticket.printer == printer and is_order_of(order, commands_read())
@@ -205,6 +210,8 @@ fn read_document(edit connection: listener.Connection, page_size: PageSize) -> L
     every page in result { document.fits(page, page_size) }
   }
 
+  claim if succeeds { document.all_rows(result) == document.rows_wrapped() }
+
   // The pages have the text of every line before the closing dot, in order, and no other.
   claim if succeeds {
     document.ink_of_rows(document.all_rows(result)) == ink_received()
@@ -216,6 +223,7 @@ fn read_document(edit connection: listener.Connection, page_size: PageSize) -> L
   loop {
     invariant paginator.page_size == page_size
     invariant document.ink_of_rows(paginator.rows()) == ink_received()
+    invariant paginator.rows() == document.rows_wrapped()
 
     line = connection.read_line(max_line_size)
     if line == "." { return paginator.finish() }
