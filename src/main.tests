@@ -341,6 +341,13 @@ test "a caller that stops reading or hangs up leaves the others alone" with scen
   })
 }
 
+test "a caller may send its next job before it reads the last one's sheets" with scenarios {
+  with_server(() => {
+    job = "PRINTER desk\nDATA\n" + "{"x".repeat(79)}\n".repeat(64 * 50) + ".\nCONFIRM\n"
+    expect send_until_closed("{job}{job}QUIT\n").count("OK printed sheets=50\n") == 2
+  })
+}
+
 test "a silent caller is told why it's cut off" with scenarios {
   with_server(() => {
     _ = send("a", "PRINTERS\n")
