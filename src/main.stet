@@ -14,6 +14,9 @@ claim never uses reply.layout except [talk.send_sheet]
 claim never uses talk.send_sheet except [talk.print]
 claim never uses talk.print except [talk.take_job]
 
+// `send` doesn't read while it waits, so it and a caller that's still sending would wait forever.
+claim never uses listener.Connection.send
+
 data Options is cli.Cli {
   listen: net.Address,  // where callers connect
 }
