@@ -69,7 +69,11 @@ only when `OK printed` arrives.
 The document is UTF-8, with no control characters but tabs and form feeds. It's set at 12 columns
 and 6 rows to the inch inside half-inch margins, so an A4 page has 87 columns and 64 rows, or 58 and
 43 in a booklet. It may have 8 MiB (a tab counts as 8 bytes) and 10,000 pages, and take five minutes
-to arrive. A line may have 64 KiB. A caller that's silent for a minute is cut off.
+to arrive. A line may have 64 KiB as it's sent.
+
+A caller that's silent for a minute is cut off, and so is one that leaves the replies unread for that
+long. It may send 10 MiB beyond a reply that it hasn't read, which is room for any one more job. A
+script with a larger batch has to read as it sends, or use a connection for each job.
 
 The error codes are `bad_command`, `bad_value`, `out_of_order`, `unsupported`, `conflict`,
 `bad_text`, `no_pages`, `too_large`, `timeout`, `busy` and `shutting_down`.

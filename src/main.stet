@@ -15,7 +15,7 @@ claim never uses talk.send_sheet except [talk.print]
 claim never uses talk.print except [talk.take_job]
 
 // `send` doesn't read while it waits, so it and a caller that's still sending would wait forever.
-claim never uses listener.Connection.send
+claim never uses listener.Connection.send except [listener.Connection.send_while_reading]
 
 data Options is cli.Cli {
   listen: net.Address,  // where callers connect

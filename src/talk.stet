@@ -14,18 +14,22 @@ import ./ticket { Ticket }
 
 const max_line_size = 64 << 10
 
+// What a caller may send beyond a reply that it hasn't read. The largest job fits, even with CR LF
+// and a doubled dot on each of its lines.
+const max_sent_ahead = 10 << 20
+
 pub const options: listener.Options = listener.Options {
   shutdown_timeout: 4s,
   files_per_connection: 0,
   request_read_timeout: 5m,
-  memory_per_connection: 3 * document.max_size,
-  limits: tasks.Limits { cpu: :per_slice(10s), memory: 6 * document.max_size },
+  memory_per_connection: 3 * document.max_size + max_sent_ahead,
+  limits: tasks.Limits { cpu: :per_slice(10s), memory: 6 * document.max_size + 3 * max_sent_ahead },
 }
 
 // Any refusal ends the connection. A script may send its whole job without waiting for replies, and
 // the rest mustn't run without the line that was refused.
 pub fn handle_connection(edit connection: listener.Connection) {
-  converse(edit connection) catch Refusal(refusal) { connection.send(reply.error(refusal)) }
+  converse(edit connection) catch Refusal(refusal) { send(edit connection, reply.error(refusal)) }
 }
 
 fn converse(edit connection: listener.Connection) {
@@ -33,9 +37,9 @@ fn converse(edit connection: listener.Connection) {
 
   loop {
     match read_command(edit connection) {
-      :list_printers => connection.send(reply.printers())
+      :list_printers => send(edit connection, reply.printers())
       :printer(printer) => take_job(edit connection, printer)
-      :quit => return connection.send("OK bye\n")
+      :quit => return send(edit connection, "OK bye\n")
       else => fail Refusal(:out_of_order, "expected PRINTERS, PRINTER or QUIT")
     }
   }
@@ -105,29 +109,29 @@ fn take_job(edit connection: listener.Connection, printer: Printer) {
   // The quote's text was sent as it is, and the CONFIRM was read after that.
   claim before print(_, confirmed) {
     any reply.quote(_, quoted) returned text {
-      quoted == confirmed and listener.Connection.send(bytes: text.bytes) returned _
+      quoted == confirmed and listener.Connection.send_while_reading(bytes: text.bytes) returned _
     }
   }
 
   claim before print(_, _) {
-    after listener.Connection.send returned _ { read_command called }
+    after listener.Connection.send_while_reading returned _ { read_command called }
   }
 
   Order { ticket, wanted, copies } =
-    read_order(edit connection, printer) else return connection.send("OK canceled\n")
+    read_order(edit connection, printer) else return send(edit connection, "OK canceled\n")
 
   agreement = ticket.negotiate()
-  connection.send("OK send the document, and then a line with only a dot\n")
+  send(edit connection, "OK send the document, and then a line with only a dot\n")
   pages = read_document(
     edit connection,
     document.page_size(agreement.settings.paper, agreement.settings.sides),
   )
 
   quoted = Job(agreement, pages, wanted, copies)
-  connection.send(reply.quote(printer, quoted))
+  send(edit connection, reply.quote(printer, quoted))
   match read_command(edit connection) {
     :confirm => print(edit connection, quoted)
-    :cancel => connection.send("OK canceled\n")
+    :cancel => send(edit connection, "OK canceled\n")
     else => fail Refusal(:out_of_order, "expected CONFIRM or CANCEL")
   }
 }
@@ -153,7 +157,7 @@ fn read_order(edit connection: listener.Connection, printer: Printer) -> Order? 
     invariant order.ticket.printer == printer and is_order_of(order, commands_read())
     invariant has_every_choice(order.ticket)
 
-    connection.send("OK\n")
+    send(edit connection, "OK\n")
     match read_command(edit connection) {
       :required(choice) => order.ticket.add_requirement(choice)
       :preferred(choice) => order.ticket.add_preference(choice)
@@ -255,8 +259,8 @@ fn print(edit connection: listener.Connection, confirmed: Job) {
 
   // Nothing else is sent but the closing line, which counts the sheets that really went.
   claim if succeeds {
-    listener.Connection.send.calls.size == send_sheet.calls.size + 1
-      and last listener.Connection.send(_, bytes) returned _
+    listener.Connection.send_while_reading.calls.size == send_sheet.calls.size + 1
+      and last listener.Connection.send_while_reading(_, bytes) returned _
       and bytes == "OK printed sheets={send_sheet.calls.size}\n".bytes
   }
 
@@ -271,7 +275,7 @@ fn print(edit connection: listener.Connection, confirmed: Job) {
     )
   }
 
-  connection.send("OK printed sheets={confirmed.sheet_count()}\n")
+  send(edit connection, "OK printed sheets={confirmed.sheet_count()}\n")
 }
 
 fn send_sheet(
@@ -282,14 +286,14 @@ fn send_sheet(
   pages: [Page],
 ) {
   // This sheet's layout is sent once, and nothing else is.
-  claim if succeeds { listener.Connection.send.calls.size == 1 }
-  claim before listener.Connection.send(_, bytes) {
+  claim if succeeds { listener.Connection.send_while_reading.calls.size == 1 }
+  claim before listener.Connection.send_while_reading(_, bytes) {
     bytes == reply.layout(number, copy_number, sheet, pages).bytes
   }
 
   // Sending never waits for a caller that reads quickly, so the others need to be given a turn.
   if not tasks.yield_now() { fail listener.EndReason.aborted }
-  connection.send(reply.layout(number, copy_number, sheet, pages))
+  send(edit connection, reply.layout(number, copy_number, sheet, pages))
 }
 
 fn read_command(edit connection: listener.Connection) -> Command {
@@ -302,6 +306,10 @@ fn read_command(edit connection: listener.Connection) -> Command {
 
   connection.mark_idle()
   command.parse(connection.read_line(max_line_size))
+}
+
+fn send(edit connection: listener.Connection, text: Str) {
+  connection.send_while_reading(text, max_sent_ahead)
 }
 
 // The listener calls this when it ends a connection itself.

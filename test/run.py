@@ -100,6 +100,23 @@ def check_largest_job():
         check_random_job(0)
 
 
+def check_job_sent_ahead():
+    # The first job's sheet is the largest there can be, and the second job is the longest to send:
+    # 10,000 pages and 8 MiB, with CR LF and a doubled dot on every line.
+    first = ["REQUIRE sides=two", "COPIES 3", "DATA", *["\u0301" * 32_767] * 128]
+    second = ["DATA", *["..xxxxxxx"] * 708_608, *["..xxxxxx"] * 251_392]
+    assert sum(map(len, second[1:])) == 8 << 20
+    lines = []
+    for job in [first, second]:
+        lines += ["PRINTER press", "REQUIRE paper=tabloid", *job, ".", "CONFIRM"]
+    with socket.create_connection(("127.0.0.1", PORT), timeout=30) as caller:
+        caller.sendall("\r\n".join([*lines, ""]).encode())
+        caller.shutdown(socket.SHUT_WR)
+        replies = caller.makefile("rb").read()
+    assert replies.count(b"\nSHEET ") == 3 + 10_000
+    assert replies.endswith(b"\nOK printed sheets=10000\n")
+
+
 def check_longest_lines():
     for line in ["x" * 65_536, "\t" * 65_535 + "x", "\u0301" * 32_768]:
         [sheets] = print_job([], [line] * 15)
@@ -114,6 +131,7 @@ try:
     with ThreadPoolExecutor(16) as pool:
         list(pool.map(check_random_job, range(200)))
     check_largest_job()
+    check_job_sent_ahead()
     check_longest_lines()
     server.terminate()
     assert server.wait(10) == 0
