@@ -30,6 +30,12 @@ test "a form feed ends the page" {
   expect paginate(["\u{c}a\u{c}\u{c}b"]) == ["", "a\n", "", "b\n"]
 }
 
+test "spaces beside a form feed add no row or page" {
+  expect paginate(["a\u{c}  "]) == ["a\n"]
+  expect paginate(["a", "b", "\u{c}  ", "c", "d"]) == ["a\nb\n", "c\nd\n"]
+  expect paginate(["a", "b", " \t\u{c}", "c"]) == ["a\nb\n", "c\n"]
+}
+
 test "only text can be printed" {
   expect paginate([each("\u{1b}[2J", "a\rb", "\u{0}", "\u{85}", "\u{2028}OK")]) fails Refusal {
     code: :bad_text,
