@@ -79,6 +79,22 @@ test "the pages are the model's" (pieces: List<Piece>, columns: FewColumns, rows
     == model.pages_of(text + "\n", columns, rows).map(page => page.map(row => "{row}\n").join(""))
 }
 
+type Padding = Int where 0 <= it <= 25
+
+test "padding before a line's end or a form feed changes no page" (
+  pieces: List<Piece>,
+  spaces: Padding,
+  has_tab: Bool,
+  columns: FewColumns,
+  rows: FewRows,
+) {
+  text = pieces.map(piece => spelling(piece)).join("")
+  padding = " ".repeat(spaces) + if has_tab { "\t" } else { "" }
+  padded = text.replace("\n", "{padding}\n").replace("\u{c}", "{padding}\u{c}") + padding
+  size = PageSize { columns, rows }
+  expect paginate(padded.split('\n').list(), size) == paginate(text.split('\n').list(), size)
+}
+
 test "a form feed starts the tab stops again" {
   expect paginate(["abc\u{c}\tx"], PageSize { columns: 20, rows: 2 }) == ["abc\n", "        x\n"]
 }
