@@ -26,7 +26,8 @@
 - Tabs stop every eight columns of the line as it was sent, counting from its start or its last form
   feed. A wide character takes two columns, and a combining mark takes none.
 - A form feed ends the page, even an empty one, so a leading form feed makes a blank first page. One
-  that follows a full page or ends the document adds no extra page.
+  that follows a full page or ends the document adds no extra page. Spaces or tabs that stand alone
+  beside one make no row.
 - A line that starts with a single dot, and has more after it, is printed as it is.
 - Pages keep their numbers from the whole document. Each copy starts on a new sheet, and its blanks
   come at the end.

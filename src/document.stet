@@ -116,10 +116,16 @@ pub fn Paginator.add_line(edit self, bytes: [u8]) fails Refusal {
 
     if at > 0 { @end_page() }
 
-    // A form feed with no text beside it doesn't leave an empty row.
-    if part.is_empty() and parts.size > 1 { continue }
+    // A form feed with only spaces beside it doesn't leave an empty row.
+    chars = wrap.expand_tabs(part)
+    prove ink_of_parts(parts[..at + 1]) == ink_of_parts(parts[..at]) + wrap.ink(chars)
+    if parts.size > 1 and chars.all(char => char == ' ') {
+      prove wrap.ink(chars) == []
+      continue
+    }
+
     proof has_no_newline(part)
-    @add_rows(wrap.into_rows(wrap.expand_tabs(part), @page_size.columns))
+    @add_rows(wrap.into_rows(chars, @page_size.columns))
   }
 }
 

@@ -59,7 +59,7 @@ pub fn pages_of(text: Str, columns: Int, height: Int) -> List<List<Text>> {
   var pages = List<List<Text>>()
   sections = text.split('\u{c}').list()
   for at, section in sections {
-    var lines = section.split('\n').list()
+    var lines = section.split('\n').map(line => line.trim_end())
     if lines.last() == "" { _ = lines.pop() }
     if at > 0 and lines.first() == "" { lines.remove(0) }
     rows = lines.flat_map(line => rows_of_line(line, columns))
