@@ -27,6 +27,12 @@ test "measures columns and not bytes" {
   expect wrapped("日本\tx\ty", 20) == ["日本    x       y"]
 }
 
+test "a symbol that's drawn as an emoji takes two columns" {
+  expect wrapped("ab ⚠\u{fe0f}", 4) == ["ab", "⚠\u{fe0f}"]
+  expect wrapped("⚠\u{fe0f}\tx", 20) == ["⚠\u{fe0f}      x"]
+  expect wrapped("a ⭐\u{fe0f}", 4) == ["a ⭐\u{fe0f}"]
+}
+
 type WordSize = Int where 1 <= it <= 8
 
 test "agrees with filling each row a word at a time" (sizes: List<WordSize>) {
