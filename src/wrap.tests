@@ -51,3 +51,30 @@ test "agrees with filling each row a word at a time" (sizes: List<WordSize>) {
 
   expect wrapped(words.join(" "), 8) == rows
 }
+
+// Things that a reader sees as one character. None is over 6 columns, however it's drawn.
+table Glyph | spelling: Str {
+  space     | " "
+  letter    | "a"
+  accented  | "e\u{301}"
+  wide      | "日"
+  hindi     | "कि"
+  thai      | "กำ"
+  hangul    | "\u{1112}\u{1161}\u{11ab}"
+  symbol    | "⚠"
+  warning   | "⚠\u{fe0f}"
+  star      | "⭐\u{fe0f}"
+  keycap    | "1\u{fe0f}\u{20e3}"
+  flag      | "🇩🇪"
+  skin_tone | "👍🏽"
+  family    | "👨\u{200d}👩\u{200d}👧"
+}
+
+type GlyphColumns = Int where 6 <= it <= 12
+
+// This measures whole rows with the library, which the code and its claims don't.
+test "no row is drawn wider than the page" (glyphs: List<Glyph>, columns: GlyphColumns) {
+  for row in wrapped(glyphs.map(glyph => glyph.spelling).join(""), columns) {
+    expect unicode.display_width(row) <= columns
+  }
+}
