@@ -33,6 +33,12 @@ test "a symbol that's drawn as an emoji takes two columns" {
   expect wrapped("a ⭐\u{fe0f}", 4) == ["a ⭐\u{fe0f}"]
 }
 
+test "splits a long word between characters as a reader sees them" {
+  expect wrapped("日本🇩🇪🇫🇷", 5) == ["日本", "🇩🇪🇫🇷"]
+  expect wrapped("กกกำ", 3) == ["กก", "กำ"]
+  expect wrapped("a👍🏽", 4) == ["a", "👍🏽"]
+}
+
 type WordSize = Int where 1 <= it <= 8
 
 test "agrees with filling each row a word at a time" (sizes: List<WordSize>) {
