@@ -84,3 +84,11 @@ test "no row is drawn wider than the page" (glyphs: List<Glyph>, columns: GlyphC
     expect unicode.display_width(row) <= columns
   }
 }
+
+test "every character that was sent is printed whole" (glyphs: List<Glyph>, columns: GlyphColumns) {
+  sent = glyphs.map(glyph => glyph.spelling)
+  rows = wrapped(sent.join(""), columns)
+  printed = rows.flat_map(row => unicode.graphemes(row).map(seen => "{seen}"))
+  expect printed.filter(seen => seen != " ")
+    == sent.filter(seen => seen != " ").map(seen => "{seen}")
+}
