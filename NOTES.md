@@ -22,7 +22,8 @@
   nothing, and a second preference for the same option is a fallback, reported as dropped if unused.
 - A line breaks at the last space that fits, and a word is split only if it's wider than the page.
   Spaces at a break or at the end of a line are dropped, as is an indent that its first word doesn't
-  fit after. Other spaces are kept.
+  fit after. Other spaces are kept. A letter with its marks, a flag or a joined emoji is split only
+  if it's wider than the page by itself.
 - Tabs stop every eight columns of the line as it was sent, counting from its start or its last form
   feed. A wide character takes two columns, and a combining mark takes none.
 - A form feed ends the page, even an empty one, so a leading form feed makes a blank first page. One

@@ -71,10 +71,21 @@ fn break_position(chars: [Char], columns: Columns) -> Size {
 
     if char == ' ' { last_space = at }
     used += unicode.char_width(char)
-    if used > columns { return last_space else at }
+    if used > columns { return last_space else split_position(chars, at) }
   }
 
   chars.size
+}
+
+// Returns where to split a word that only fits as far as `end`. What a reader sees as one
+// character, such as a flag, stays whole unless it's wider than the page.
+fn split_position(chars: [Char], end: Size) -> Size {
+  require end < chars.size
+  claim result <= end and (result > 0 or end == 0)
+
+  text = Text.from_chars(chars[..end + 1])
+  start = text[..unicode.grapheme_start(text, text.size - 1)].char_count()
+  if 0 < start < end { start } else { end }
 }
 
 fn leading_spaces(chars: [Char]) -> Size {

@@ -37,6 +37,7 @@ test "splits a long word between characters as a reader sees them" {
   expect wrapped("日本🇩🇪🇫🇷", 5) == ["日本", "🇩🇪🇫🇷"]
   expect wrapped("กกกำ", 3) == ["กก", "กำ"]
   expect wrapped("a👍🏽", 4) == ["a", "👍🏽"]
+  expect wrapped("👍🏽", 3) == ["👍", "🏽"]
 }
 
 type WordSize = Int where 1 <= it <= 8
