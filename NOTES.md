@@ -25,7 +25,8 @@
   fit after. Other spaces are kept. A letter with its marks, a flag or a joined emoji is split only
   if it's wider than the page by itself.
 - Tabs stop every eight columns of the line as it was sent, counting from its start or its last form
-  feed. A wide character takes two columns, and a combining mark takes none.
+  feed. A wide character or an emoji takes two columns, and an accent takes none. An emoji that's
+  joined from several, or has a skin tone, gets room for each part, in case they're drawn apart.
 - A form feed ends the page, even an empty one, so a leading form feed makes a blank first page. One
   that follows a full page or ends the document adds no extra page. Spaces or tabs that stand alone
   beside one make no row.

@@ -1,14 +1,27 @@
 // A slow, plain model for tests to compare with. It's written from README.md and NOTES.md, and
 // mustn't use any of the server's code.
+import unicode
 
 // What generated documents are made of.
-pub type Piece = letter | word | long_word | wide | accent | dot | space | tab | newline | feed
+pub type Piece =
+  | letter
+  | word
+  | long_word
+  | wide
+  | emoji
+  | accent
+  | dot
+  | space
+  | tab
+  | newline
+  | feed
 
 pub table spelling(piece: Piece) -> Str {
   :letter    => "a"
   :word      => "bcd"
   :long_word => "efghijklmnopqrstuvwxyz"
   :wide      => "日"
+  :emoji     => "⚠\u{fe0f}"
   :accent    => "\u{301}"
   :dot       => "."
   :space     => " "
@@ -17,6 +30,7 @@ pub table spelling(piece: Piece) -> Str {
   :feed      => "\u{c}"
 }
 
+// The emoji is two Chars, and takes two columns.
 pub fn width(text: Str) -> Int { text.char_count() + text.count("日") - text.count("\u{301}") }
 
 fn without_tabs(line: Str) -> Text {
@@ -42,9 +56,9 @@ fn rows_of_line(line: Str, columns: Int) -> List<Text> {
       row.add(gap + word)
     } else {
       if not row.is_empty() { rows.push(replace(edit row, "")) }
-      for char in word.chars {
+      for char in unicode.graphemes(word) {
         if width("{row}{char}") > columns { rows.push(replace(edit row, "")) }
-        row.push_char(char)
+        row.add(char)
       }
     }
 

@@ -3,6 +3,8 @@ import unicode
 
 pub const tab_width = 8
 
+const emoji_selector = '\u{fe0f}'
+
 // The widest character takes two columns.
 pub type Columns = Int where it >= 2
 
@@ -20,8 +22,8 @@ pub fn expand_tabs(line: Str) -> List<Char> {
       chars.grow_by(spaces, ' ')
       column += spaces
     } else {
+      column += width_after(chars.last(), char)
       chars.push(char)
-      column += unicode.char_width(char)
     }
   }
 
@@ -55,7 +57,27 @@ pub fn into_rows(line: [Char], columns: Columns) -> List<List<Char>> {
   rows
 }
 
-pub spec fn width(chars: [Char]) -> Int { chars.sum(char => unicode.char_width(char)) }
+// The columns that a character adds to its row. An emoji selector has no width of its own, but it
+// makes a narrow symbol wide.
+fn width_after(previous: Char?, char: Char) -> Int {
+  widens = char == emoji_selector and previous is some(symbol) and unicode.char_width(symbol) == 1
+  if widens { 1 } else { unicode.char_width(char) }
+}
+
+pub spec fn width(chars: [Char]) -> Int {
+  last = chars.last() else return 0
+  before = chars[..chars.size - 1]
+  width(before) + width_after(before.last(), last)
+}
+
+proof fn prefix_is_no_wider(chars: [Char], end: Size) {
+  require end <= chars.size
+  claim width(chars[..end]) <= width(chars)
+  decreases chars.size
+
+  if end < chars.size { prefix_is_no_wider(chars[..chars.size - 1], end) }
+}
+
 pub spec fn ink(chars: [Char]) -> [Char] { chars.filter(char => char != ' ') }
 
 pub spec fn visible(chars: [Char]) -> [Char] { chars.filter(char => char != ' ' and char != '\t') }
@@ -70,7 +92,7 @@ fn break_position(chars: [Char], columns: Columns) -> Size {
     invariant used == width(chars[..at]) and used <= columns
 
     if char == ' ' { last_space = at }
-    used += unicode.char_width(char)
+    used += width_after(chars[..at].last(), char)
     if used > columns { return last_space else split_position(chars, at) }
   }
 
@@ -99,5 +121,6 @@ fn without_trailing_spaces(chars: [Char]) -> [Char] {
   claim ink(result) == ink(chars) and width(result) <= width(chars)
 
   last = chars.find_last_where(char => char != ' ') else -1
+  proof prefix_is_no_wider(chars, last + 1)
   chars[..last + 1]
 }
