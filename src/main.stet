@@ -14,6 +14,9 @@ claim never uses reply.layout except [talk.send_sheet]
 claim never uses talk.send_sheet except [talk.print]
 claim never uses talk.print except [talk.take_job]
 
+// Likewise, every line is read as a command or as part of a document.
+claim never uses listener.Connection.read_line except [talk.read_command, talk.read_document]
+
 // `send` doesn't read while it waits, so it and a caller that's still sending would wait forever.
 claim never uses listener.Connection.send except [listener.Connection.send_while_reading]
 

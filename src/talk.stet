@@ -29,11 +29,20 @@ pub const options: listener.Options = listener.Options {
 // Any refusal ends the connection. A script may send its whole job without waiting for replies, and
 // the rest mustn't run without the line that was refused.
 pub fn handle_connection(edit connection: listener.Connection) {
+  // The claims below are about these two calls, so nothing else may read or write.
+  claim never uses network except [
+    listener.Connection.read_line,
+    listener.Connection.send_while_reading,
+  ]
+
   converse(edit connection) catch Refusal(refusal) { send(edit connection, reply.error(refusal)) }
 }
 
 fn converse(edit connection: listener.Connection) {
   claim before take_job(_, printer) { last read_command returned :printer(printer) }
+
+  // Nothing runs after a line or a job that was refused.
+  claim before read_command(_) { read_command never failed and take_job never failed }
 
   loop {
     match read_command(edit connection) {
@@ -99,6 +108,7 @@ fn take_job(edit connection: listener.Connection, printer: Printer) {
     reply.quote(job: confirmed) returned _ and last read_command returned :confirm
   }
 
+  claim before print(_, _) { read_command never returned :cancel }
   claim print.calls.size <= 1
 
   // A job that's confirmed is printed in full, unless the connection ends.
@@ -146,6 +156,7 @@ fn read_order(edit connection: listener.Connection, printer: Printer) -> Order? 
 
   claim if succeeds and result is some(order) { has_every_choice(order.ticket) }
   claim if succeeds { read_command never returned :confirm }
+  claim if succeeds and result is not none { read_command never returned :cancel }
 
   // A REQUIRE is only refused if the ticket refuses it.
   claim if fails Refusal(_) {
@@ -216,6 +227,9 @@ fn read_document(edit connection: listener.Connection, page_size: PageSize) -> L
 
   claim if succeeds { document.all_rows(result) == document.rows_wrapped() }
 
+  // A line that can't be read isn't left out.
+  claim if succeeds { listener.Connection.read_line never failed }
+
   // The pages have the text of every line before the closing dot, in order, and no other.
   claim if succeeds {
     document.ink_of_rows(document.all_rows(result)) == ink_received()
@@ -249,7 +263,10 @@ spec fn ink_sent(line: [u8]) -> [Char] {
 
 // Sends the copies one after another. Only one sheet's text is held at a time.
 fn print(edit connection: listener.Connection, confirmed: Job) {
-  claim if succeeds { send_sheet.calls.size == confirmed.sheet_count() }
+  claim if succeeds {
+    send_sheet.calls.size == confirmed.sheet_count() and send_sheet never failed
+  }
+
   claim before send_sheet(_, number, copy_number, sheet, pages) {
     number == send_sheet.calls.size + 1
       and 1 <= copy_number <= confirmed.copies
@@ -286,9 +303,13 @@ fn send_sheet(
   pages: [Page],
 ) {
   // This sheet's layout is sent once, and nothing else is.
-  claim if succeeds { listener.Connection.send_while_reading.calls.size == 1 }
+  claim if succeeds {
+    listener.Connection.send_while_reading.calls.size == 1
+      and listener.Connection.send_while_reading never failed
+  }
+
   claim before listener.Connection.send_while_reading(_, bytes) {
-    bytes == reply.layout(number, copy_number, sheet, pages).bytes
+    last reply.layout(number, copy_number, sheet, pages) returned text and bytes == text.bytes
   }
 
   // Sending never waits for a caller that reads quickly, so the others need to be given a turn.
