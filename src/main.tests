@@ -175,6 +175,13 @@ test "the rest of a refused document isn't run as commands" with scenarios {
   })
 }
 
+test "a line that's too long refuses the whole document" with scenarios {
+  with_server(() => {
+    expect send_until_closed("PRINTER desk\nDATA\na\n{"x".repeat(65_537)}\n.\nCONFIRM\n")
+      == "OK\n{go_ahead}ERROR too_large a line is over 65536 bytes\n"
+  })
+}
+
 test "a document that trickles in gets five minutes" with scenarios {
   with_server(() => {
     _ = send("a", "PRINTER desk\nDATA\n")
@@ -363,6 +370,14 @@ test "a shutdown doesn't wait for an idle caller" with scenarios {
     send_sigterm()
     expect since.exit_codes() == [0]
     expect checkpoint().at - since.at < 1000
+    expect send("a", "") == "ERROR shutting_down try again later\n"
+  })
+}
+
+test "a shutdown refuses a document that's still arriving" with scenarios {
+  with_server(() => {
+    _ = send("a", "PRINTER desk\nDATA\nunfinished\n")
+    send_sigterm()
     expect send("a", "") == "ERROR shutting_down try again later\n"
   })
 }

@@ -6,6 +6,7 @@ import socket
 import subprocess
 import textwrap
 from concurrent.futures import ThreadPoolExecutor
+from contextlib import contextmanager
 
 PORT = int(os.environ["PORT"])
 
@@ -124,16 +125,45 @@ def check_longest_lines():
         assert printed == line.strip() * 15
 
 
-command = [os.environ["PROGRAM"], "--listen", f"127.0.0.1:{PORT}"]
-server = subprocess.Popen(command, stdout=subprocess.PIPE)
-try:
-    assert server.stdout.readline().startswith(b"listening on")
+def check_full_server():
+    def next_caller():
+        with socket.create_connection(("127.0.0.1", PORT), timeout=60) as caller:
+            stream = caller.makefile("rwb")
+        stream.write(b"PRINTER desk\nDATA\na\n.\n")
+        stream.flush()
+        return stream, stream.readline()
+
+    # Half of the memory is for connections, at 34 MiB each.
+    waiting = [next_caller() for _ in range(3)]
+    assert [reply for _, reply in waiting] == [b"OK\n"] * 3
+    refused, reply = next_caller()
+    with refused:
+        assert reply + refused.read() == b"ERROR busy try again later\n"
+    for stream, _ in waiting:
+        with stream:
+            confirm(stream)
+            assert stream.read().endswith(b"|a\nOK printed sheets=1\nOK bye\n")
+
+
+@contextmanager
+def running_server(**settings):
+    command = [os.environ["PROGRAM"], "--listen", f"127.0.0.1:{PORT}"]
+    server = subprocess.Popen(command, stdout=subprocess.PIPE, env=os.environ | settings)
+    try:
+        assert server.stdout.readline().startswith(b"listening on")
+        yield
+        server.terminate()
+        assert server.wait(10) == 0
+    finally:
+        server.kill()
+
+
+with running_server():
     with ThreadPoolExecutor(16) as pool:
         list(pool.map(check_random_job, range(200)))
     check_largest_job()
     check_job_sent_ahead()
     check_longest_lines()
-    server.terminate()
-    assert server.wait(10) == 0
-finally:
-    server.kill()
+
+with running_server(STET_MEMORY="256M"):
+    check_full_server()
