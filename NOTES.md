@@ -8,6 +8,16 @@
 - **Is a range past the last page a mistake?** A caller can't know the page count before the text is
   wrapped, so such pages are left out, and the quote says how many are selected. A job that selects
   no page at all is refused.
+- **Should a preference that no printer knows be dropped?** `PREFER color=yes` or `PREFER paper=b5`
+  ends the job with `bad_value`, which catches a misspelling. It could be quoted as dropped instead.
+- **Should a stapler have a limit?** The spec gives none, so 10,000 sheets can be quoted as stapled.
+  A limit could only be checked after the document is sent, which is too late for a requirement.
+- **Should one caller be able to crowd out the rest?** The network is trusted, so there's no quota.
+  One machine can keep every connection by sending a line a minute on each. About 30 jobs of millions
+  of sheets at once make a new caller wait up to 5 s. A limit for each address would stop that, but
+  would also refuse a busy office that shares one.
+- **Should a batch of any size be able to go ahead of its replies?** A caller that's over 10 MiB ahead
+  and doesn't read is cut off, partway through a job. Taking more would mean saving jobs to disk.
 
 ## Rules that must always hold
 1. If the printer can't do something that I require, my job stops before I send the document.
@@ -34,5 +44,7 @@
 - Pages keep their numbers from the whole document. Each copy starts on a new sheet, and its blanks
   come at the end.
 - Staples and holes don't move the text, and there's no limit on how many sheets they go through.
+- A caller that reads its sheets at only a few KB a second looks as if it has stopped, and is cut off.
+- The server takes one connection for each 68 MiB of its memory, and tells further callers `busy`.
 - A job that isn't confirmed is forgotten when its connection ends. A shutdown gives a job that's
   printing a few seconds to finish, and then resets its connection.

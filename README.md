@@ -85,20 +85,22 @@ read. They end at the text that's handed to the connection.
 
 - A requirement is refused exactly when the printer can't meet it along with the earlier ones, and
   the document is then never read. The job that's printed meets every `REQUIRE` that was sent for it.
+- No line is skipped, and no command runs after one that was refused.
 - Every `PREFER` is granted or dropped. The dropped ones are exactly those that the settings don't
   meet, and none could be granted without giving up one that was sent earlier.
 - The last `PAGES` and the last `COPIES` are the ones that count. The selected pages are exactly the
   document's pages that are in a range, once each and in order.
 - The pages have every character of the document but its spaces, tabs, form feeds and line endings,
   once and in order. Each row that comes from wrapping is on them once, in order.
-- No row is wider than its page, and no page has more rows than fit. A page has as many columns and
-  rows as fit inside the margins of the agreed paper, flat or folded.
+- No row is wider than its page, by the server's count of its columns, and no page has more rows than
+  fit. A page has as many columns and rows as fit inside the margins of the agreed paper, flat or
+  folded.
 - Someone who turns through a copy's sheets sees the selected pages in order, and then too few blanks
   to fill a sheet. The sheets are one-sided, two-sided or folded, as was agreed.
 - The quote's text gives the agreed settings, each dropped preference with its reason, and the job's
   numbers of pages and sheets.
 - A job is printed only after its quote was sent and a `CONFIRM` was then read, and at most once.
-  A confirmed job that ends without an error was printed.
+  A canceled job is never printed, and a confirmed one that ends without an error was printed.
 - Each copy is those sheets in order, and a sheet's layout has the number and all the rows of each
   page on it. A job that finishes has sent exactly the quoted number of sheets, and says so.
 
@@ -108,10 +110,13 @@ read. They end at the text that's handed to the connection.
 - The papers' sizes and the printers' abilities. The proofs take those tables as they are, so tests
   compare every entry with the standard sizes and with the table above.
 - Which setting an option gets when nothing is asked for.
-- Where a line breaks, which spaces and blank lines are kept, tab stops, and what a form feed does.
+- Where a line breaks and a page ends, which spaces and blank lines are kept, tab stops, and what a
+  form feed does.
+- How many columns a row takes, and that a character with several parts stays whole. Tests compare
+  both with Stet's `unicode` library, which the server also gets each part's width from.
 - Which documents are accepted. The proofs about text only cover those that are.
 - The list of printers, the errors' codes and text, and that an error closes the connection.
-- The limits, the timeouts and shutdown. Nothing tests the `busy` error.
+- The limits, the timeouts, sending ahead, a full server and shutdown.
 
 src/model.tests is a slow, plain version of the server, written from this page and NOTES.md. Tests
 compare the server with it on generated documents and jobs, and on every pair of choices for each
@@ -119,4 +124,4 @@ printer. test/run.py also sends the built server many random jobs at once, folds
 compares it with its own wrapping and paging.
 
 Indexes and arithmetic that aren't proved are checked at run time, where a failure ends only that
-connection. A character's width is the one that Stet's `unicode` library gives it.
+connection.
