@@ -29,6 +29,13 @@ pub const options: listener.Options = listener.Options {
 // Any refusal ends the connection. A script may send its whole job without waiting for replies, and
 // the rest mustn't run without the line that was refused.
 pub fn handle_connection(edit connection: listener.Connection) {
+  claim before read_command(_) {
+    read_command never failed
+      and Ticket.add_requirement never failed
+      and read_document never failed
+      and take_job never failed
+  }
+
   // The claims below are about these two calls, so nothing else may read or write.
   claim never uses network except [
     listener.Connection.read_line,
@@ -40,9 +47,6 @@ pub fn handle_connection(edit connection: listener.Connection) {
 
 fn converse(edit connection: listener.Connection) {
   claim before take_job(_, printer) { last read_command returned :printer(printer) }
-
-  // Nothing runs after a line or a job that was refused.
-  claim before read_command(_) { read_command never failed and take_job never failed }
 
   loop {
     match read_command(edit connection) {
