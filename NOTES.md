@@ -1,33 +1,40 @@
 # Notes
 
 ## Open questions
-- **Where do the sheet layouts go?** The spec says that the server "writes" them. The printers are
-  simulated, so they are written back to the caller, and nothing is saved.
-- **Does a page range set the order?** The spec wants each selected page once, in reading order. So
-  `5,1-3,2` prints 1, 2, 3 and 5.
-- **Is a range past the last page a mistake?** A caller can't know the page count before the text is
-  wrapped, so such pages are left out, and the quote says how many are selected. A job that selects
-  no page at all is refused.
-- **Should a preference that no printer knows be dropped?** `PREFER color=yes` or `PREFER paper=b5`
-  ends the job with `bad_value`, which catches a misspelling. It could be quoted as dropped instead.
-- **Should a stapler have a limit?** The spec gives none, so 10,000 sheets can be quoted as stapled.
-  A limit could only be checked after the document is sent, which is too late for a requirement.
-- **Should one caller be able to crowd out the rest?** The network is trusted, so there's no quota.
-  One machine can keep every connection by sending a line a minute on each. About 30 jobs of millions
-  of sheets at once make a new caller wait up to 5 s. A limit for each address would stop that, but
-  would also refuse a busy office that shares one.
-- **Should a batch of any size be able to go ahead of its replies?** A caller that's over 10 MiB ahead
-  and doesn't read is cut off, partway through a job. Taking more would mean saving jobs to disk.
+- **Should a caller be able to go further ahead, now that a job can have more lines?** The 10 MiB used
+  to hold any one job. At pitch 20 a job can have 1.6 million lines, and with CR LF and doubled dots
+  that's up to 11.1 MiB as it's sent. The ticket keeps the limits, so it's still 10 MiB, which holds
+  any job of up to a million lines. 12 MiB would hold them all, but fewer connections would fit.
 
 ## Rules that must always hold
 1. If the printer can't do something that I require, my job stops before I send the document.
-2. I get every preference that the printer can fit in, and the quote names each one that I don't get.
+2. I get every preference that the printer can fit in, unless `FIT` needs the room, and the quote
+   names each one that I don't get.
 3. Each page that I selected appears once in each copy, in reading order, even when it's folded.
 4. I get exactly as many sheets as I was quoted.
 5. Nothing is printed until I confirm.
 6. None of my text is lost, reordered or pushed off the edge of a page.
+7. With `FIT`, none of my lines is ever wrapped. My job is refused as too wide only if no settings
+   could hold it that meet my requirements, on a4 or a paper that I required or preferred.
+8. A job is printed with exactly the settings that were quoted, and they meet everything that I
+   required.
+9. The quote warns me exactly when one of my lines is wider than the page.
 
 ## Other rules
+- The sheet layouts are written back to the caller, and nothing is saved.
+- A page range doesn't set the order, so `5,1-3,2` prints 1, 2, 3 and 5.
+- Pages past the last one are left out of a range, and the quote says how many are selected. A job
+  that selects no page at all is refused.
+- A preference that no printer knows, such as `color=yes`, `paper=b5` or `pitch=17`, ends the job with
+  `bad_value`.
+- There's no quota for a caller or an address. One machine can hold every connection, and many huge
+  jobs at once make a new caller wait.
+- A caller that's over 10 MiB ahead of its replies and doesn't read is cut off, even partway through
+  a job.
+- A line that's too wide only by its indent still counts as `WRAPPED`, though it loses the indent and
+  takes one row. A line with form feeds counts once, however many of its pieces are too wide.
+- With `FIT`, bad text and the limits on bytes end the job as the document arrives. The pages are only
+  counted once the settings are chosen, so a document that's too wide and too long is `too_wide`.
 - A later `PAGES` or `COPIES` replaces an earlier one. Repeating a requirement or a preference changes
   nothing, and a second preference for the same option is a fallback, reported as dropped if unused.
 - A line breaks at the last space that fits, and a word is split only if it's wider than the page.
