@@ -20,7 +20,7 @@ The replies are:
     OK
     OK
     OK send the document, and then a line with only a dot
-    SETTINGS paper=a4 sides=booklet staple=no punch=no
+    SETTINGS paper=a4 sides=booklet staple=no punch=no orientation=portrait pitch=12
     DROPPED staple=yes conflict
     PAGES 3 OF 3
     OK quote sheets=1
@@ -56,24 +56,28 @@ without a line that was refused. Otherwise a connection can run one job after an
 
 The first value of each option is its default:
 
-| Printer | `paper` | `sides` | `staple` | `punch` | A booklet can't be |
-|-|-|-|-|-|-|
-| `desk` | a4, letter | one | no | no | |
-| `office` | a4, a5, letter, legal | one, two, booklet | no, yes | no | stapled, or on a5 |
-| `press` | a4, a3, letter, tabloid | one, two, booklet | no, yes | no, yes | punched |
+| Printer | `paper` | `sides` | `staple` | `punch` | `orientation` | `pitch` | A booklet can't be |
+|-|-|-|-|-|-|-|-|
+| `desk` | a4, letter | one | no | no | portrait, landscape | 12, 15 | |
+| `office` | a4, a5, letter, legal | one, two, booklet | no, yes | no | portrait, landscape | 12, 15, 20 | landscape, stapled, or on a5 |
+| `press` | a4, a3, letter, tabloid | one, two, booklet | no, yes | no, yes | portrait, landscape | 12, 15, 20 | landscape or punched |
 
 A preference is `DROPPED` as `unsupported` if the printer never offers it, or else as a `conflict`.
 A booklet's sheets come outermost first, and fold with `FRONT` on the outside. A job is complete
 only when `OK printed` arrives.
 
-The document is UTF-8, with no control characters but tabs and form feeds. It's set at 12 columns
-and 6 rows to the inch inside half-inch margins, so an A4 page has 87 columns and 64 rows, or 58 and
-43 in a booklet. It may have 8 MiB (a tab counts as 8 bytes) and 10,000 pages, and take five minutes
-to arrive. A line may have 64 KiB as it's sent.
+The document is UTF-8, with no control characters but tabs and form feeds. It may have 8 MiB (a tab
+counts as 8 bytes) and 10,000 pages, and take five minutes to arrive. A line may have 64 KiB as it's
+sent.
+
+Text is set inside half-inch margins. A pitch of 12, 15 or 20 is that many columns to the inch, with
+6, 8 or 10 rows. So at pitch 12 an A4 page has 87 columns and 64 rows, or 58 and 43 in a booklet.
+Landscape swaps the page's width and height, which gives 128 and 43.
 
 A caller that's silent for a minute is cut off, and so is one that leaves the replies unread for that
-long. It may send 10 MiB beyond a reply that it hasn't read, which is room for any one more job. A
-script with a larger batch has to read as it sends, or use a connection for each job.
+long. It may send 10 MiB beyond a reply that it hasn't read, which is room for one more job of up
+to a million lines. A script with more than that has to read as it sends, or use a connection for
+each job.
 
 The error codes are `bad_command`, `bad_value`, `out_of_order`, `unsupported`, `conflict`,
 `bad_text`, `no_pages`, `too_large`, `timeout`, `busy` and `shutting_down`.

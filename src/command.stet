@@ -1,6 +1,6 @@
 // Parses the lines that a caller sends.
 import ./job { Copies }
-import ./printer { Choice, Paper, Printer, Sides, Switch }
+import ./printer { Choice, Orientation, Paper, Pitch, Printer, Sides, Switch }
 import ./ranges { Range }
 import ./refusal { Refusal }
 
@@ -43,6 +43,9 @@ fn parse_choice(word: Str) -> Choice? {
     ["sides", value] => :sides(try Sides.from_name(value))
     ["staple", value] => :staple(try Switch.from_name(value))
     ["punch", value] => :punch(try Switch.from_name(value))
+    ["orientation", value] => :orientation(try Orientation.from_name(value))
+    ["pitch", value] =>
+      :pitch(try Pitch.all.first_where(pitch => "{pitch.columns_per_inch}" == value))
     else => none
   }
 }
@@ -58,6 +61,9 @@ test "a choice is read as it's written" (choice: Choice) {
 
 expect parse("REQUIRE paper=A4") == :required(:paper(:a4))
 expect parse("PREFER paper=a9") fails Refusal { code: :bad_value, .. }
+expect parse("PREFER pitch=15") == :preferred(:pitch(:fifteen))
+expect parse("PREFER pitch=17") fails Refusal { code: :bad_value, .. }
+expect parse("PREFER pitch=twelve") fails Refusal { code: :bad_value, .. }
 expect parse("PRINTER attic") fails Refusal { code: :bad_value, .. }
 expect parse("PAGES 3-1") fails Refusal { code: :bad_value, .. }
 expect parse("COPIES 999") == :copies(999)

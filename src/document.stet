@@ -1,7 +1,7 @@
 // Lays a document out in pages, a line at a time as it arrives.
 part proofs/document
 
-import ./printer { Paper, Sides }
+import ./printer { Settings }
 import ./refusal { Refusal }
 import ./wrap { Columns }
 
@@ -13,33 +13,38 @@ const form_feed = '\u{c}'
 pub type Rows = Int where it >= 1
 pub data PageSize { columns: Columns, rows: Rows }
 
-// Text has 12 columns and 6 rows to the inch, inside margins of half an inch. A booklet's page is
-// half of a sheet that's turned on its side.
-pub fn page_size(paper: Paper, sides: Sides) -> PageSize {
+// Text is set at the pitch, inside margins of half an inch. A booklet's page is half of a sheet
+// that's turned on its side.
+pub fn page_size(settings: Settings) -> PageSize {
   // The text stays inside the margins, and there's no room for another column or row.
-  claim fits_paper(result.columns, result.rows, paper, sides)
-  claim not fits_paper(result.columns + 1, result.rows, paper, sides)
-  claim not fits_paper(result.columns, result.rows + 1, paper, sides)
+  claim fits_paper(result.columns, result.rows, settings)
+  claim not fits_paper(result.columns + 1, result.rows, settings)
+  claim not fits_paper(result.columns, result.rows + 1, settings)
 
+  Settings { paper, sides, orientation, pitch, .. } = settings
   inch = 254
   (width, height) = if sides is :booklet {
     (paper.height / 2, paper.width)
+  } else if orientation is :landscape {
+    (paper.height, paper.width)
   } else {
     (paper.width, paper.height)
   }
 
-  PageSize { columns: (width - inch) * 12 / inch, rows: (height - inch) * 6 / inch }
+  PageSize {
+    columns: (width - inch) * pitch.columns_per_inch / inch,
+    rows: (height - inch) * pitch.rows_per_inch / inch,
+  }
 }
 
 // An inch is 254 of a paper's units. Two pages of a booklet share the sheet's long edge.
-spec fn fits_paper(columns: Int, rows: Int, paper: Paper, sides: Sides) -> Bool {
-  twelfths_across = columns + 12
-  sixths_down = rows + 6
-  if sides is :booklet {
-    2 * twelfths_across * 254 <= paper.height * 12 and sixths_down * 254 <= paper.width * 6
-  } else {
-    twelfths_across * 254 <= paper.width * 12 and sixths_down * 254 <= paper.height * 6
-  }
+spec fn fits_paper(columns: Int, rows: Int, settings: Settings) -> Bool {
+  Settings { paper, sides, orientation, pitch, .. } = settings
+  is_turned = sides is :booklet or orientation is :landscape
+  (across, down) = if is_turned { (paper.height, paper.width) } else { (paper.width, paper.height) }
+  pages_across = if sides is :booklet { 2 } else { 1 }
+  pages_across * (columns + pitch.columns_per_inch) * 254 <= across * pitch.columns_per_inch
+    and (rows + pitch.rows_per_inch) * 254 <= down * pitch.rows_per_inch
 }
 
 // Each row of a page ends in a newline.

@@ -1,4 +1,5 @@
 import ./model { Piece, spelling }
+import ./printer { Orientation, Paper, Pitch, Sides }
 
 const small = PageSize { columns: 5, rows: 2 }
 
@@ -8,12 +9,28 @@ fn paginate(lines: [Str], size: PageSize = small) -> List<Page> {
   paginator.finish()
 }
 
+fn size_of(
+  paper: Paper,
+  sides: Sides,
+  orientation: Orientation = :portrait,
+  pitch: Pitch = :twelve,
+) -> PageSize {
+  page_size(Settings { paper, sides, staple: :no, punch: :no, orientation, pitch })
+}
+
 test "a page's size depends on the paper and the fold" {
-  expect page_size(:a4, each(:one, :two)) == PageSize { columns: 87, rows: 64 }
-  expect page_size(:letter, :one) == PageSize { columns: 90, rows: 60 }
-  expect page_size(:letter, :booklet) == PageSize { columns: 54, rows: 45 }
-  expect page_size(:a3, :booklet) == page_size(:a4, :one)
-  expect page_size(each(Paper.all), each(Sides.all)).rows >= 28
+  expect size_of(:a4, each(:one, :two)) == PageSize { columns: 87, rows: 64 }
+  expect size_of(:letter, :one) == PageSize { columns: 90, rows: 60 }
+  expect size_of(:letter, :booklet) == PageSize { columns: 54, rows: 45 }
+  expect size_of(:a3, :booklet) == size_of(:a4, :one)
+  expect size_of(each(Paper.all), each(Sides.all)).rows >= 28
+}
+
+test "a page's size depends on the orientation and the pitch" {
+  expect size_of(:a4, :one, :landscape) == PageSize { columns: 128, rows: 43 }
+  expect size_of(:a4, :two, :landscape, :fifteen) == PageSize { columns: 160, rows: 58 }
+  expect size_of(:a4, :one, :portrait, :twenty) == PageSize { columns: 145, rows: 106 }
+  expect size_of(:a4, :booklet, :portrait, :twenty) == PageSize { columns: 96, rows: 72 }
 }
 
 test "rows flow on to the next page" {

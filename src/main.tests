@@ -30,9 +30,9 @@ fn numbered_pages(count: Size) -> Text {
 test "lists the printers" with scenarios {
   with_server(() => {
     expect send_until_closed("PRINTERS\r\nQUIT\r\n") == """
-      PRINTER desk paper=a4,letter sides=one staple=no punch=no
-      PRINTER office paper=a4,a5,letter,legal sides=one,two,booklet staple=no,yes punch=no
-      PRINTER press paper=a4,a3,letter,tabloid sides=one,two,booklet staple=no,yes punch=no,yes
+      PRINTER desk paper=a4,letter sides=one staple=no punch=no orientation=portrait,landscape pitch=12,15
+      PRINTER office paper=a4,a5,letter,legal sides=one,two,booklet staple=no,yes punch=no orientation=portrait,landscape pitch=12,15,20
+      PRINTER press paper=a4,a3,letter,tabloid sides=one,two,booklet staple=no,yes punch=no,yes orientation=portrait,landscape pitch=12,15,20
       OK
       OK bye
 
@@ -55,6 +55,11 @@ test "a requirement that can't be met ends the job at once" with scenarios {
       == "OK\nOK\nERROR unsupported desk lacks sides=two\n"
     expect send_until_closed("PRINTER office\nREQUIRE sides=booklet\nREQUIRE staple=yes\n")
       == "OK\nOK\nERROR conflict office can't combine staple=yes with sides=booklet\n"
+    expect send_until_closed("PRINTER desk\nREQUIRE pitch=20\n")
+      == "OK\nERROR unsupported desk lacks pitch=20\n"
+    expect send_until_closed(
+      "PRINTER press\nREQUIRE sides=booklet\nREQUIRE orientation=landscape\n"
+    ) == "OK\nOK\nERROR conflict press can't combine orientation=landscape with sides=booklet\n"
   })
 }
 
@@ -81,7 +86,7 @@ test "quotes the settings, the dropped preferences and the sheets" with scenario
     expect send("a", "PREFER paper=letter\nREQUIRE sides=booklet\n") == "OK\nOK\n"
     expect send("a", "PAGES 2-3,5-\nCOPIES 3\nDATA\n") == "OK\nOK\n" + go_ahead
     expect send("a", numbered_pages(7)) == """
-      SETTINGS paper=letter sides=booklet staple=no punch=no
+      SETTINGS paper=letter sides=booklet staple=no punch=no orientation=portrait pitch=12
       DROPPED paper=a3 unsupported
       DROPPED staple=yes conflict
       PAGES 5 OF 7
@@ -103,6 +108,10 @@ test "a requirement holds against any preference, and against a later requiremen
       ("staple=yes", "staple=no"),
       ("punch=no", "punch=yes"),
       ("punch=yes", "punch=no"),
+      ("orientation=portrait", "orientation=landscape"),
+      ("orientation=landscape", "orientation=portrait"),
+      ("pitch=12", "pitch=20"),
+      ("pitch=15", "pitch=12"),
     ] {
       job = "PRINTER press\nPREFER {other}\nREQUIRE {required}\nDATA\na\n.\nCANCEL\nQUIT\n"
       replies = send_until_closed(job).lines()
@@ -131,7 +140,8 @@ test "the text is wrapped for the page that was agreed" with scenarios {
   })
 }
 
-// Every page that some printer can make: the printer, its options, and the columns and rows.
+// Every portrait page that some printer can make at pitch 12: the printer, its options, and the
+// columns and rows.
 const page_sizes: List<(Text, Text, Text, Size, Size)> = [
   ("desk", "a4", "one", 87, 64),
   ("office", "a4", "booklet", 58, 43),
@@ -154,6 +164,26 @@ test "the text fills each kind of page to its edges, and no further" with scenar
       replies = send_until_closed("{options}DATA\n{word}\n.\nCONFIRM\nQUIT\n").lines()
       expect replies.has("PAGES 1 OF 2")
       expect replies.filter(line => line.starts_with("|")).map(row => row.size - 1)
+        == List.filled(rows, columns)
+    }
+  })
+}
+
+test "the text fills a page that's turned, or set in smaller type" with scenarios {
+  with_server(() => {
+    for (paper, orientation, pitch, columns, rows) in [
+      ("a4", "landscape", 12, 128, 43),
+      ("a4", "portrait", 15, 109, 85),
+      ("a4", "landscape", 20, 213, 72),
+      ("letter", "landscape", 15, 150, 60),
+      ("tabloid", "portrait", 20, 200, 160),
+    ] {
+      options = "REQUIRE paper={paper}\nPREFER orientation={orientation}\nREQUIRE pitch={pitch}\n"
+      word = "x".repeat(columns * rows + 1)
+      replies =
+        send_until_closed("PRINTER press\n{options}PAGES 1\nDATA\n{word}\n.\nCONFIRM\nQUIT\n")
+      expect replies.contains(" orientation={orientation} pitch={pitch}\n")
+      expect replies.lines().filter(line => line.starts_with("|")).map(row => row.size - 1)
         == List.filled(rows, columns)
     }
   })

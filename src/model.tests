@@ -100,6 +100,11 @@ pub type Value =
   | unstapled
   | punched
   | unpunched
+  | portrait
+  | landscape
+  | pitch_12
+  | pitch_15
+  | pitch_20
 
 pub type Few = Int where 1 <= it <= 3
 pub type PageNumber = Int where 1 <= it <= 9
@@ -111,13 +116,15 @@ table option_of(value: Value) -> Str {
   :one or :two or :booklet                           => "sides"
   :stapled or :unstapled                             => "staple"
   :punched or :unpunched                             => "punch"
+  :portrait or :landscape                            => "orientation"
+  :pitch_12 or :pitch_15 or :pitch_20                => "pitch"
 }
 
 fn choice_text(value: Value) -> Text {
   name = match value {
     :stapled | :punched => "yes"
     :unstapled | :unpunched => "no"
-    else => value.name
+    else => value.name.trim_prefix("pitch_")
   }
 
   "{option_of(value)}={name}"
@@ -154,10 +161,10 @@ pub fn script(printer: Printer, requests: [Request], text: Str) -> Text {
 
 fn can_do(printer: Printer, values: [Value]) -> Bool {
   lacks: List<Value> = match printer {
-    :desk => [:a5, :a3, :legal, :tabloid, :two, :booklet, :stapled, :punched]
-    :office if values.has(:booklet) => [:a3, :tabloid, :punched, :stapled, :a5]
+    :desk => [:a5, :a3, :legal, :tabloid, :two, :booklet, :stapled, :punched, :pitch_20]
+    :office if values.has(:booklet) => [:a3, :tabloid, :punched, :stapled, :a5, :landscape]
     :office => [:a3, :tabloid, :punched]
-    :press if values.has(:booklet) => [:a5, :legal, :punched]
+    :press if values.has(:booklet) => [:a5, :legal, :punched, :landscape]
     :press => [:a5, :legal]
   }
 
@@ -168,19 +175,32 @@ fn reason(printer: Printer, value: Value) -> Text {
   if can_do(printer, [value]) { "conflict" } else { "unsupported" }
 }
 
+// A portrait page's width and height, in hundredths of a millimeter.
+table page_edges(paper: Value, sides: Value) -> (Int, Int) {
+  :a4      | :booklet => (14_850, 21_000)
+  :a3      | :booklet => (21_000, 29_700)
+  :letter  | :booklet => (13_970, 21_590)
+  :legal   | :booklet => (17_780, 21_590)
+  :tabloid | :booklet => (21_590, 27_940)
+  :a5      | _        => (14_800, 21_000)
+  :a3      | _        => (29_700, 42_000)
+  :letter  | _        => (21_590, 27_940)
+  :legal   | _        => (21_590, 35_560)
+  :tabloid | _        => (27_940, 43_180)
+  _        | _        => (21_000, 29_700)
+}
+
 // The columns and the rows.
-table page_size(paper: Value, sides: Value) -> (Int, Int) {
-  :a4      | :booklet => (58, 43)
-  :a3      | :booklet => (87, 64)
-  :letter  | :booklet => (54, 45)
-  :legal   | :booklet => (72, 45)
-  :tabloid | :booklet => (90, 60)
-  :a5      | _        => (57, 43)
-  :a3      | _        => (128, 93)
-  :letter  | _        => (90, 60)
-  :legal   | _        => (90, 78)
-  :tabloid | _        => (120, 96)
-  _        | _        => (87, 64)
+fn page_size(settings: [Value]) -> (Int, Int) {
+  (short, long) = page_edges(settings[0], settings[1])
+  (across, down) = if settings.has(:landscape) { (long, short) } else { (short, long) }
+  (columns, rows) = match settings[5] {
+    :pitch_15 => (15, 8)
+    :pitch_20 => (20, 10)
+    else => (12, 6)
+  }
+
+  (across * columns / 2540 - columns, down * rows / 2540 - rows)
 }
 
 // Deals out the pages of one copy, and returns each sheet's text.
@@ -233,11 +253,11 @@ pub fn replies(printer: Printer, requests: [Request], text: Str) -> Text {
     if can_do(printer, granted + [value]) { granted.push(value) }
   }
 
-  defaults: List<Value> = [:a4, :one, :unstapled, :unpunched]
+  defaults: List<Value> = [:a4, :one, :unstapled, :unpunched, :portrait, :pitch_12]
   settings = defaults.map(
     plain => granted.first_where(value => option_of(value) == option_of(plain)) else plain
   )
-  (columns, height) = page_size(settings[0], settings[1])
+  (columns, height) = page_size(settings)
   pages = pages_of(text, columns, height)
   var selected = List<Text>()
   for at, rows in pages {

@@ -12,29 +12,60 @@ pub table Paper | width: Int | height: Int {
 
 pub type Sides = one | two | booklet
 pub type Switch = no | yes
+pub type Orientation = portrait | landscape
+
+pub table Pitch | columns_per_inch: Int | rows_per_inch: Int {
+  twelve        | 12                    | 6
+  fifteen       | 15                    | 8
+  twenty        | 20                    | 10
+}
 
 // A value for every option.
-pub data Settings { paper: Paper, sides: Sides, staple: Switch, punch: Switch }
+pub data Settings {
+  paper: Paper,
+  sides: Sides,
+  staple: Switch,
+  punch: Switch,
+  orientation: Orientation,
+  pitch: Pitch,
+}
 
-const all_settings: List<Settings> = Paper.all.flat_map(
-  paper => Sides.all.flat_map(
-    sides => Switch.all.flat_map(staple => Switch.all.map(punch => Settings {
-      paper,
-      sides,
-      staple,
-      punch,
-    }))
-  )
-)
+const all_settings: List<Settings> = list_settings()
+
+fn list_settings() -> List<Settings> {
+  var listed = List<Settings>()
+  for paper in Paper.all {
+    for sides in Sides.all {
+      for staple in Switch.all {
+        for punch in Switch.all {
+          for orientation in Orientation.all {
+            for pitch in Pitch.all {
+              listed.push(Settings { paper, sides, staple, punch, orientation, pitch })
+            }
+          }
+        }
+      }
+    }
+  }
+
+  listed
+}
 
 // Where `all_settings` has these settings, which shows the prover that none are missing.
 spec fn position(settings: Settings) -> Int {
-  ((Int(settings.paper) * 3 + Int(settings.sides)) * 2 + Int(settings.staple)) * 2
-    + Int(settings.punch)
+  Settings { paper, sides, staple, punch, orientation, pitch } = settings
+  finishing = ((Int(paper) * 3 + Int(sides)) * 2 + Int(staple)) * 2 + Int(punch)
+  (finishing * 2 + Int(orientation)) * 3 + Int(pitch)
 }
 
 // A value for one option, which a caller requires or prefers.
-pub type Choice = paper(Paper) | sides(Sides) | staple(Switch) | punch(Switch)
+pub type Choice =
+  | paper(Paper)
+  | sides(Sides)
+  | staple(Switch)
+  | punch(Switch)
+  | orientation(Orientation)
+  | pitch(Pitch)
 
 Choice is Shown {
   fn text(self) -> Text {
@@ -43,6 +74,8 @@ Choice is Shown {
       :sides(sides) => "sides={sides.name}"
       :staple(switch) => "staple={switch.name}"
       :punch(switch) => "punch={switch.name}"
+      :orientation(orientation) => "orientation={orientation.name}"
+      :pitch(pitch) => "pitch={pitch.columns_per_inch}"
     }
   }
 }
@@ -50,13 +83,22 @@ Choice is Shown {
 pub fn Settings.meets(self, choice: Choice) -> Bool {
   // The claims about requirements and preferences all rest on this function.
   claim result
-    == [Choice.paper(@paper), :sides(@sides), :staple(@staple), :punch(@punch)].has(choice)
+    == [
+      Choice.paper(@paper),
+      :sides(@sides),
+      :staple(@staple),
+      :punch(@punch),
+      :orientation(@orientation),
+      :pitch(@pitch),
+    ].has(choice)
 
   match choice {
     :paper(paper) => @paper == paper
     :sides(sides) => @sides == sides
     :staple(switch) => @staple == switch
     :punch(switch) => @punch == switch
+    :orientation(orientation) => @orientation == orientation
+    :pitch(pitch) => @pitch == pitch
   }
 }
 
@@ -78,9 +120,13 @@ table can_finish(printer: Printer, sides: Sides, staple: Switch, punch: Switch) 
 }
 
 pub fn Printer.supports(self, settings: Settings) -> Bool {
-  Settings { paper, sides, staple, punch } = settings
-  is_too_small_to_fold = paper is :a5 and sides is :booklet
-  @papers().has(paper) and can_finish(self, sides, staple, punch) and not is_too_small_to_fold
+  Settings { paper, sides, staple, punch, orientation, pitch } = settings
+  cannot_fold = sides is :booklet and (paper is :a5 or orientation is :landscape)
+  lacks_pitch = self is :desk and pitch is :twenty
+  @papers().has(paper)
+    and can_finish(self, sides, staple, punch)
+    and not cannot_fold
+    and not lacks_pitch
 }
 
 // Lists all the settings that the printer supports, with the defaults before the alternatives.

@@ -14,11 +14,19 @@ test "each paper has its standard size" {
   }
 }
 
+expect Pitch.all.map(pitch => (pitch.columns_per_inch, pitch.rows_per_inch))
+  == [(12, 6), (15, 8), (20, 10)]
+
 // This is the table in README.md.
 fn is_documented(printer: Printer, settings: Settings) -> Bool {
-  Settings { paper, sides, staple, punch } = settings
+  Settings { paper, sides, staple, punch, orientation, pitch } = settings
+  if sides is :booklet and orientation is :landscape { return false }
   match printer {
-    :desk => paper is :a4 | :letter and sides is :one and staple is :no and punch is :no
+    :desk => paper is :a4 | :letter
+      and sides is :one
+      and staple is :no
+      and punch is :no
+      and pitch is :twelve | :fifteen
     :office => paper is :a4 | :a5 | :letter | :legal
       and punch is :no
       and not (sides is :booklet and (staple is :yes or paper is :a5))

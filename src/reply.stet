@@ -13,17 +13,21 @@ pub fn printers() -> Text {
 
 fn printer_line(printer: Printer) -> Text {
   abilities = printer.abilities()
-  papers = distinct_names(abilities.map(settings => settings.paper.name))
-  sides = distinct_names(abilities.map(settings => settings.sides.name))
-  staple = distinct_names(abilities.map(settings => settings.staple.name))
-  punch = distinct_names(abilities.map(settings => settings.punch.name))
-  "PRINTER {printer.name} paper={papers} sides={sides} staple={staple} punch={punch}\n"
+  papers = distinct(abilities, settings => settings.paper)
+  sides = distinct(abilities, settings => settings.sides)
+  staple = distinct(abilities, settings => settings.staple)
+  punch = distinct(abilities, settings => settings.punch)
+  orientations = distinct(abilities, settings => settings.orientation)
+  pitches = distinct(abilities, settings => settings.pitch.columns_per_inch)
+  "PRINTER {printer.name} paper={papers} sides={sides} staple={staple} punch={punch}"
+    + " orientation={orientations} pitch={pitches}\n"
 }
 
-fn distinct_names(names: [Str]) -> Text {
-  var seen = List<Text>()
-  for name in names { seen.push_unique(name) }
-  seen.join(",")
+// Lists the values that one option has in these settings, once each.
+fn distinct<T: Equal + Plain + Shown>(abilities: [Settings], option: fn(Settings) -> T) -> Text {
+  var seen = List<T>()
+  for settings in abilities { seen.push_unique(option(settings)) }
+  seen.map(value => "{value}").join(",")
 }
 
 pub fn quote(printer: Printer, job: Job) -> Text {
@@ -35,7 +39,8 @@ pub fn quote(printer: Printer, job: Job) -> Text {
 
   settings = job.agreement.settings
   var text = "SETTINGS paper={settings.paper.name} sides={settings.sides.name}"
-  text.add(" staple={settings.staple.name} punch={settings.punch.name}\n")
+  text.add(" staple={settings.staple.name} punch={settings.punch.name}")
+  text.add(" orientation={settings.orientation.name} pitch={settings.pitch.columns_per_inch}\n")
   for choice in job.agreement.dropped {
     reason = if printer.offers(choice) { "conflict" } else { "unsupported" }
     text.add("DROPPED {choice} {reason}\n")
@@ -48,8 +53,9 @@ pub fn quote(printer: Printer, job: Job) -> Text {
 
 // Each setting is spelled as the choice that a caller would send to ask for it.
 spec fn settings_line(settings: Settings) -> [u8] {
-  Settings { paper, sides, staple, punch } = settings
-  "SETTINGS {Choice.paper(paper)} {Choice.sides(sides)} {Choice.staple(staple)} {Choice.punch(punch)}\n".bytes
+  Settings { paper, sides, staple, punch, orientation, pitch } = settings
+  "SETTINGS {Choice.paper(paper)} {Choice.sides(sides)} {Choice.staple(staple)} {Choice.punch(punch)}".bytes
+    + " {Choice.orientation(orientation)} {Choice.pitch(pitch)}\n".bytes
 }
 
 spec fn dropped_line(printer: Printer, choice: Choice) -> [u8] {

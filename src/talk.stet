@@ -14,8 +14,8 @@ import ./ticket { Ticket }
 
 const max_line_size = 64 << 10
 
-// What a caller may send beyond a reply that it hasn't read. The largest job fits, even with CR LF
-// and a doubled dot on each of its lines.
+// What a caller may send beyond a reply that it hasn't read. A job of up to a million lines fits,
+// even with CR LF and a doubled dot on each of them.
 const max_sent_ahead = 10 << 20
 
 pub const options: listener.Options = listener.Options {
@@ -92,18 +92,15 @@ fn take_job(edit connection: listener.Connection, printer: Printer) {
 
   // No text runs off the agreed paper.
   claim before print(_, confirmed) {
-    settings = confirmed.agreement.settings
     every page in confirmed.pages {
-      document.fits(page, document.page_size(settings.paper, settings.sides))
+      document.fits(page, document.page_size(confirmed.agreement.settings))
     }
   }
 
-  // The job's pages are the ones that were laid out for its own paper and sides.
+  // The job's pages are the ones that were laid out for its own settings.
   claim before reply.quote(_, quoted) {
     any read_document(_, page_size) returned pages {
-      pages == quoted.pages
-        and page_size
-          == document.page_size(quoted.agreement.settings.paper, quoted.agreement.settings.sides)
+      pages == quoted.pages and page_size == document.page_size(quoted.agreement.settings)
     }
   }
 
@@ -136,10 +133,7 @@ fn take_job(edit connection: listener.Connection, printer: Printer) {
 
   agreement = ticket.negotiate()
   send(edit connection, "OK send the document, and then a line with only a dot\n")
-  pages = read_document(
-    edit connection,
-    document.page_size(agreement.settings.paper, agreement.settings.sides),
-  )
+  pages = read_document(edit connection, document.page_size(agreement.settings))
 
   quoted = Job(agreement, pages, wanted, copies)
   send(edit connection, reply.quote(printer, quoted))
