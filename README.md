@@ -74,6 +74,11 @@ Text is set inside half-inch margins. A pitch of 12, 15 or 20 is that many colum
 6, 8 or 10 rows. So at pitch 12 an A4 page has 87 columns and 64 rows, or 58 and 43 in a booklet.
 Landscape swaps the page's width and height, which gives 128 and 43.
 
+A line's width is its columns, with tabs expanded and trailing spaces dropped, and a line with form
+feeds is as wide as its widest piece. If any line is wider than the page, the quote has a line such
+as `WRAPPED 300 WIDEST 132 COLUMNS 87` just before `PAGES`. That's how many lines are too wide, the
+greatest width, and the page's columns. The whole document counts, whatever `PAGES` selects.
+
 A caller that's silent for a minute is cut off, and so is one that leaves the replies unread for that
 long. It may send 10 MiB beyond a reply that it hasn't read, which is room for one more job of up
 to a million lines. A script with more than that has to read as it sends, or use a connection for

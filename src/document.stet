@@ -78,8 +78,14 @@ pub spec fn fits(page: Str, size: PageSize) -> Bool {
     and every row in rows_of(page) { wrap.width(row) <= size.columns }
 }
 
+// How many lines are wider than the page, and the greatest width among them.
+pub data Overflow { line_count: Size = 0, widest: Size = 0 }
+
+pub data Document { pages: List<Page>, overflow: Overflow }
+
 pub type Paginator {
   pub readonly page_size: PageSize,
+  pub readonly overflow: Overflow = Overflow {},
   pages: List<Page> = [],
   open_page: Page = "",
   open_rows: Size = 0,
@@ -115,14 +121,17 @@ pub fn Paginator.add_line(edit self, bytes: [u8]) fails Refusal {
   text = printable_text(bytes)
   parts = text.split(form_feed).list()
   proof parts_keep_ink(text, parts)
+  var width = 0
   for at, part in parts {
     invariant @page_size == old @page_size and @rows() == (old self).rows() + rows_wrapped()
     invariant ink_of_rows(@rows()) == ink_of_rows((old self).rows()) + ink_of_parts(parts[..at])
 
     if at > 0 { @end_page() }
 
-    // A form feed with only spaces beside it doesn't leave an empty row.
     chars = wrap.expand_tabs(part)
+    width = max(width, wrap.columns_needed(chars))
+
+    // A form feed with only spaces beside it doesn't leave an empty row.
     prove ink_of_parts(parts[..at + 1]) == ink_of_parts(parts[..at]) + wrap.ink(chars)
     if parts.size > 1 and chars.all(char => char == ' ') {
       prove wrap.ink(chars) == []
@@ -132,20 +141,30 @@ pub fn Paginator.add_line(edit self, bytes: [u8]) fails Refusal {
     proof has_no_newline(part)
     @add_rows(wrap.into_rows(chars, @page_size.columns))
   }
+
+  if width > @page_size.columns {
+    @overflow = Overflow {
+      line_count: @overflow.line_count + 1,
+      widest: max(@overflow.widest, width),
+    }
+  }
 }
 
 pub spec fn rows_wrapped() -> [List<Char>] {
   wrap.into_rows.calls.flat_map(call => call.result else [])
 }
 
-pub fn Paginator.finish(take self) -> List<Page> fails Refusal {
-  claim if succeeds { all_rows(result) == (old self).rows() }
+pub fn Paginator.finish(take self) -> Document fails Refusal {
   claim if succeeds {
-    every page in result { fits(page, old @page_size) }
+    all_rows(result.pages) == (old self).rows() and result.overflow == old @overflow
+  }
+
+  claim if succeeds {
+    every page in result.pages { fits(page, old @page_size) }
   }
 
   if @open_rows > 0 { @end_page() }
-  @pages
+  Document { pages: @pages, overflow: @overflow }
 }
 
 fn Paginator.add_rows(edit self, rows: [List<Char>]) fails Refusal {

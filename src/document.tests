@@ -3,11 +3,13 @@ import ./printer { Orientation, Paper, Pitch, Sides }
 
 const small = PageSize { columns: 5, rows: 2 }
 
-fn paginate(lines: [Str], size: PageSize = small) -> List<Page> {
+fn laid_out(lines: [Str], size: PageSize = small) -> Document {
   var paginator = Paginator(size)
   for line in lines { paginator.add_line(line) }
   paginator.finish()
 }
+
+fn paginate(lines: [Str], size: PageSize = small) -> List<Page> { laid_out(lines, size).pages }
 
 fn size_of(
   paper: Paper,
@@ -125,4 +127,32 @@ test "every control character but a tab and a form feed is refused" {
       expect paginate(["a{char}"]).size == 1
     }
   }
+}
+
+fn overflow_of(lines: [Str]) -> (Int, Int) {
+  Overflow { line_count, widest } = laid_out(lines).overflow
+  (line_count, widest)
+}
+
+test "counts the lines that are wider than the page" {
+  expect overflow_of(["abcde", "", "日本e\u{301}"]) == (0, 0)
+  expect overflow_of(["abcdef", "a", "one two three", "日本語"]) == (3, 13)
+}
+
+test "a line's width has its indent and its tabs, but not its trailing spaces" {
+  expect overflow_of(["abcde   \t", " \t\t"]) == (0, 0)
+  expect overflow_of(["     a"]) == (1, 6)
+  expect overflow_of(["a\tb\t"]) == (1, 9)
+}
+
+test "a line with form feeds counts once, and is as wide as its widest piece" {
+  expect overflow_of(["abcde  \u{c}abcde"]) == (0, 0)
+  expect overflow_of(["abcdef\u{c}\ta\u{c}abcdefg"]) == (1, 9)
+}
+
+test "the lines that are too wide are the model's" (pieces: List<Piece>, columns: FewColumns) {
+  text = pieces.map(piece => spelling(piece)).join("")
+  too_wide = model.line_widths(text).filter(width => width > columns)
+  expect laid_out(text.split('\n').list(), PageSize { columns, rows: 2 }).overflow
+    == Overflow { line_count: too_wide.size, widest: too_wide.max() else 0 }
 }

@@ -1,5 +1,5 @@
 // A job that's ready to quote and to print.
-import ./document { Page }
+import ./document { Document, Overflow, Page }
 import ./ranges { PageNumber, Range }
 import ./refusal { Refusal }
 import ./sheets { Sheet }
@@ -12,6 +12,7 @@ pub type Copies = Int where 1 <= it <= max_copies
 pub type Job {
   pub readonly agreement: Agreement,
   pub readonly pages: List<Page>,  // the whole document
+  pub readonly overflow: Overflow,
   pub readonly selected: List<PageNumber>,
   pub readonly sheets: List<Sheet>,  // of one copy
   pub readonly copies: Copies,
@@ -25,25 +26,27 @@ pub type Job {
 
 pub fn Job.new(
   take agreement: Agreement,
-  take pages: List<Page>,
+  take laid_out: Document,
   wanted: [Range],
   copies: Copies,
 ) -> Job fails Refusal {
-  claim fails == ranges.select(wanted, (old pages).size).is_empty()
+  claim fails == ranges.select(wanted, (old laid_out).pages.size).is_empty()
   claim if succeeds {
-    result.pages == old pages
+    result.pages == (old laid_out).pages
+      and result.overflow == (old laid_out).overflow
       and result.copies == copies
       and result.agreement == old agreement
-      and result.selected == ranges.select(wanted, (old pages).size)
+      and result.selected == ranges.select(wanted, (old laid_out).pages.size)
   }
 
+  Document { pages, overflow } = take laid_out
   selected = ranges.select(wanted, pages.size)
   if selected.is_empty() {
     fail Refusal(:no_pages, "nothing is selected from {pages.size.with_noun("page", "pages")}")
   }
 
   arranged = sheets.arrange(selected, agreement.settings.sides)
-  Job { agreement, pages, selected, sheets: arranged, copies }
+  Job { agreement, pages, overflow, selected, sheets: arranged, copies }
 }
 
 // The number of sheets in all the copies.

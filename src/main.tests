@@ -140,6 +140,52 @@ test "the text is wrapped for the page that was agreed" with scenarios {
   })
 }
 
+// 300 lines of 132 columns, with the closing dot.
+fn wide_table() -> Text { "{"x".repeat(132)}\n".repeat(300) + ".\n" }
+
+// Runs a job on a new connection, and returns the reply to its closing dot.
+fn quote(printer: Str, options: Str, body: Str) -> Text {
+  replies = send_until_closed("PRINTER {printer}\n{options}DATA\n{body}CANCEL\nQUIT\n")
+  (before, after) = replies.cut_text(go_ahead)
+  expect before == "OK\n".repeat(options.count("\n") + 1)
+  (after else "").trim_suffix("OK canceled\nOK bye\n")
+}
+
+const wrapped_table_quote = """
+  SETTINGS paper=a4 sides=one staple=no punch=no orientation=portrait pitch=12
+  WRAPPED 300 WIDEST 132 COLUMNS 87
+  PAGES 10 OF 10
+  OK quote sheets=10
+
+  """
+
+test "the quote warns of lines that are wider than the page" with scenarios {
+  with_server(() => {
+    expect quote("office", "", wide_table()) == wrapped_table_quote
+    expect quote("office", "REQUIRE pitch=20\n", wide_table()) == """
+      SETTINGS paper=a4 sides=one staple=no punch=no orientation=portrait pitch=20
+      PAGES 3 OF 3
+      OK quote sheets=3
+
+      """
+  })
+}
+
+test "the warning covers pages that aren't selected, and follows the dropped preferences"
+    with scenarios {
+  with_server(() => {
+    body = ".{".".repeat(87)}\u{c}\n{"x".repeat(88)}\n.\n"
+    expect quote("desk", "PAGES 1\nPREFER pitch=20\n", body) == """
+      SETTINGS paper=a4 sides=one staple=no punch=no orientation=portrait pitch=12
+      DROPPED pitch=20 unsupported
+      WRAPPED 1 WIDEST 88 COLUMNS 87
+      PAGES 1 OF 2
+      OK quote sheets=1
+
+      """
+  })
+}
+
 // Every portrait page that some printer can make at pitch 12: the printer, its options, and the
 // columns and rows.
 const page_sizes: List<(Text, Text, Text, Size, Size)> = [

@@ -43,6 +43,12 @@ fn without_tabs(line: Str) -> Text {
   text
 }
 
+pub fn line_widths(text: Str) -> List<Int> {
+  text.split('\n').map(line => {
+    line.split('\u{c}').map(piece => width(without_tabs(piece).trim_end())).max() else 0
+  })
+}
+
 // Fills each row a word at a time.
 fn rows_of_line(line: Str, columns: Int) -> List<Text> {
   var rows = List<Text>(), row = "", gap = ""
@@ -272,6 +278,12 @@ pub fn replies(printer: Printer, requests: [Request], text: Str) -> Text {
     if not settings.has(value) {
       out.add("DROPPED {choice_text(value)} {reason(printer, value)}\n")
     }
+  }
+
+  widths = line_widths(text)
+  widest = widths.max() else 0
+  if widest > columns {
+    out.add("WRAPPED {widths.count(width => width > columns)} WIDEST {widest} COLUMNS {columns}\n")
   }
 
   var layouts = "", count = 0

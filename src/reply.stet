@@ -1,5 +1,5 @@
 // The text of the replies. The last line of a reply, and no other, starts with OK or ERROR.
-import ./document { Page }
+import ./document { Overflow, Page }
 import ./job { Job }
 import ./printer { Choice, Printer, Settings }
 import ./refusal { Refusal }
@@ -34,6 +34,7 @@ pub fn quote(printer: Printer, job: Job) -> Text {
   claim result.bytes
     == settings_line(job.agreement.settings)
       + job.agreement.dropped.flat_map(choice => dropped_line(printer, choice))
+      + wrapped_line(job)
       + "PAGES {job.selected.size} OF {job.pages.size}\n".bytes
       + "OK quote sheets={job.sheets.size * job.copies}\n".bytes
 
@@ -44,6 +45,13 @@ pub fn quote(printer: Printer, job: Job) -> Text {
   for choice in job.agreement.dropped {
     reason = if printer.offers(choice) { "conflict" } else { "unsupported" }
     text.add("DROPPED {choice} {reason}\n")
+  }
+
+  Overflow { line_count, widest } = job.overflow
+  if line_count > 0 {
+    text.add(
+      "WRAPPED {line_count} WIDEST {widest} COLUMNS {document.page_size(settings).columns}\n"
+    )
   }
 
   text.add("PAGES {job.selected.size} OF {job.pages.size}\n")
@@ -61,6 +69,12 @@ spec fn settings_line(settings: Settings) -> [u8] {
 spec fn dropped_line(printer: Printer, choice: Choice) -> [u8] {
   is_possible = any settings: Settings { printer.supports(settings) and settings.meets(choice) }
   "DROPPED {choice} {if is_possible { "conflict" } else { "unsupported" }}\n".bytes
+}
+
+spec fn wrapped_line(job: Job) -> [u8] {
+  if job.overflow.line_count == 0 { return [] }
+  columns = document.page_size(job.agreement.settings).columns
+  "WRAPPED {job.overflow.line_count} WIDEST {job.overflow.widest} COLUMNS {columns}\n".bytes
 }
 
 // `number` counts the sheets of the whole job, from 1.

@@ -3,7 +3,7 @@ import net
 import tasks
 import server/listener
 import ./command { Command }
-import ./document { Page, PageSize, Paginator }
+import ./document { Document, Page, PageSize, Paginator }
 import ./job { Copies, Job }
 import ./printer { Choice, Printer }
 import ./ranges { Range }
@@ -99,8 +99,10 @@ fn take_job(edit connection: listener.Connection, printer: Printer) {
 
   // The job's pages are the ones that were laid out for its own settings.
   claim before reply.quote(_, quoted) {
-    any read_document(_, page_size) returned pages {
-      pages == quoted.pages and page_size == document.page_size(quoted.agreement.settings)
+    any read_document(_, page_size) returned laid_out {
+      laid_out.pages == quoted.pages
+        and laid_out.overflow == quoted.overflow
+        and page_size == document.page_size(quoted.agreement.settings)
     }
   }
 
@@ -133,9 +135,9 @@ fn take_job(edit connection: listener.Connection, printer: Printer) {
 
   agreement = ticket.negotiate()
   send(edit connection, "OK send the document, and then a line with only a dot\n")
-  pages = read_document(edit connection, document.page_size(agreement.settings))
+  laid_out = read_document(edit connection, document.page_size(agreement.settings))
 
-  quoted = Job(agreement, pages, wanted, copies)
+  quoted = Job(agreement, laid_out, wanted, copies)
   send(edit connection, reply.quote(printer, quoted))
   match read_command(edit connection) {
     :confirm => print(edit connection, quoted)
@@ -218,19 +220,19 @@ spec fn last_copies(commands: [Command]) -> Int {
   if last is :copies(copies) { copies } else { last_copies(commands[..commands.size - 1]) }
 }
 
-fn read_document(edit connection: listener.Connection, page_size: PageSize) -> List<Page> {
+fn read_document(edit connection: listener.Connection, page_size: PageSize) -> Document {
   claim if succeeds {
-    every page in result { document.fits(page, page_size) }
+    every page in result.pages { document.fits(page, page_size) }
   }
 
-  claim if succeeds { document.all_rows(result) == document.rows_wrapped() }
+  claim if succeeds { document.all_rows(result.pages) == document.rows_wrapped() }
 
   // A line that can't be read isn't left out.
   claim if succeeds { listener.Connection.read_line never failed }
 
   // The pages have the text of every line before the closing dot, in order, and no other.
   claim if succeeds {
-    document.ink_of_rows(document.all_rows(result)) == ink_received()
+    document.ink_of_rows(document.all_rows(result.pages)) == ink_received()
       and last listener.Connection.read_line returned line
       and line == "."
   }

@@ -57,6 +57,14 @@ pub fn into_rows(line: [Char], columns: Columns) -> List<List<Char>> {
   rows
 }
 
+// The columns that the line needs if it's to stay whole. The spaces at its end need none.
+pub fn columns_needed(line: [Char]) -> Size {
+  kept = without_trailing_spaces(line)
+  var used = 0
+  for at, char in kept { used += width_after(kept[..at].last(), char) }
+  used
+}
+
 // The columns that a character adds to its row. An emoji selector has no width of its own, but it
 // makes a narrow symbol wide.
 fn width_after(previous: Char?, char: Char) -> Int {
