@@ -81,6 +81,9 @@ pub spec fn fits(page: Str, size: PageSize) -> Bool {
 // How many lines are wider than the page, and the greatest width among them.
 pub data Overflow { line_count: Size = 0, widest: Size = 0 }
 
+// The first of a document's widest lines. Lines count from 1.
+pub data WidestLine { number: Size, columns: Size }
+
 pub data Document { pages: List<Page>, overflow: Overflow }
 
 pub type Paginator {

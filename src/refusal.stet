@@ -9,6 +9,7 @@ pub type Code =
   | bad_text
   | no_pages
   | too_large
+  | too_wide
   | timeout
   | busy
   | shutting_down

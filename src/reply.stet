@@ -4,6 +4,7 @@ import ./job { Job }
 import ./printer { Choice, Printer, Settings }
 import ./refusal { Refusal }
 import ./sheets { Sheet, Slot }
+import ./ticket { Dropped }
 
 pub fn error(refusal: Refusal) -> Text { "ERROR {refusal.code.name} {refusal.message}\n" }
 
@@ -30,10 +31,10 @@ fn distinct<T: Equal + Plain + Shown>(abilities: [Settings], option: fn(Settings
   seen.map(value => "{value}").join(",")
 }
 
-pub fn quote(printer: Printer, job: Job) -> Text {
+pub fn quote(job: Job) -> Text {
   claim result.bytes
     == settings_line(job.agreement.settings)
-      + job.agreement.dropped.flat_map(choice => dropped_line(printer, choice))
+      + job.agreement.dropped.flat_map(dropped => dropped_line(dropped))
       + wrapped_line(job)
       + "PAGES {job.selected.size} OF {job.pages.size}\n".bytes
       + "OK quote sheets={job.sheets.size * job.copies}\n".bytes
@@ -42,9 +43,8 @@ pub fn quote(printer: Printer, job: Job) -> Text {
   var text = "SETTINGS paper={settings.paper.name} sides={settings.sides.name}"
   text.add(" staple={settings.staple.name} punch={settings.punch.name}")
   text.add(" orientation={settings.orientation.name} pitch={settings.pitch.columns_per_inch}\n")
-  for choice in job.agreement.dropped {
-    reason = if printer.offers(choice) { "conflict" } else { "unsupported" }
-    text.add("DROPPED {choice} {reason}\n")
+  for dropped in job.agreement.dropped {
+    text.add("DROPPED {dropped.choice} {dropped.reason.name}\n")
   }
 
   Overflow { line_count, widest } = job.overflow
@@ -66,9 +66,8 @@ spec fn settings_line(settings: Settings) -> [u8] {
     + " {Choice.orientation(orientation)} {Choice.pitch(pitch)}\n".bytes
 }
 
-spec fn dropped_line(printer: Printer, choice: Choice) -> [u8] {
-  is_possible = any settings: Settings { printer.supports(settings) and settings.meets(choice) }
-  "DROPPED {choice} {if is_possible { "conflict" } else { "unsupported" }}\n".bytes
+spec fn dropped_line(dropped: Dropped) -> [u8] {
+  "DROPPED {dropped.choice} {dropped.reason.name}\n".bytes
 }
 
 spec fn wrapped_line(job: Job) -> [u8] {

@@ -62,9 +62,7 @@ fn take_job(edit connection: listener.Connection, printer: Printer) {
   claim before read_document(_, _) { Ticket.add_requirement never failed }
 
   // The printer can do the job, which meets every REQUIRE that the caller sent.
-  claim before reply.quote(quoting, quoted) {
-    quoting == printer and printer.supports(quoted.agreement.settings)
-  }
+  claim before reply.quote(quoted) { printer.supports(quoted.agreement.settings) }
 
   claim before print(_, confirmed) {
     every read_command returned sent {
@@ -76,15 +74,17 @@ fn take_job(edit connection: listener.Connection, printer: Printer) {
   claim before print(_, confirmed) {
     every read_command returned sent {
       if sent is :preferred(choice) {
-        confirmed.agreement.settings.meets(choice) != confirmed.agreement.dropped.has(choice)
+        confirmed.agreement.settings.meets(choice)
+          != confirmed.agreement.dropped.any(dropped => dropped.choice == choice)
       }
     }
   }
 
   // The job is made from the order that was read, and from nothing else.
-  claim before reply.quote(_, quoted) {
+  claim before reply.quote(quoted) {
     any read_order returned some(order) {
-      quoted.agreement == order.ticket.negotiate()
+      order.ticket.printer == printer
+        and quoted.agreement == order.ticket.negotiate()
         and quoted.selected == ranges.select(order.wanted, quoted.pages.size)
         and quoted.copies == order.copies
     }
@@ -98,7 +98,7 @@ fn take_job(edit connection: listener.Connection, printer: Printer) {
   }
 
   // The job's pages are the ones that were laid out for its own settings.
-  claim before reply.quote(_, quoted) {
+  claim before reply.quote(quoted) {
     any read_document(_, page_size) returned laid_out {
       laid_out.pages == quoted.pages
         and laid_out.overflow == quoted.overflow
@@ -121,7 +121,7 @@ fn take_job(edit connection: listener.Connection, printer: Printer) {
 
   // The quote's text was sent as it is, and the CONFIRM was read after that.
   claim before print(_, confirmed) {
-    any reply.quote(_, quoted) returned text {
+    any reply.quote(quoted) returned text {
       quoted == confirmed and listener.Connection.send_while_reading(bytes: text.bytes) returned _
     }
   }
@@ -138,7 +138,7 @@ fn take_job(edit connection: listener.Connection, printer: Printer) {
   laid_out = read_document(edit connection, document.page_size(agreement.settings))
 
   quoted = Job(agreement, laid_out, wanted, copies)
-  send(edit connection, reply.quote(printer, quoted))
+  send(edit connection, reply.quote(quoted))
   match read_command(edit connection) {
     :confirm => print(edit connection, quoted)
     :cancel => send(edit connection, "OK canceled\n")

@@ -1,5 +1,6 @@
 // Negotiates a job's settings from what the caller requires and prefers.
-import ./printer { Choice, Printer, Settings }
+import ./document { WidestLine }
+import ./printer { Choice, Paper, Printer, Settings }
 import ./refusal { Refusal }
 
 // What a caller has asked of a printer so far. `candidates` has the settings that are still open.
@@ -52,39 +53,103 @@ pub fn Ticket.add_preference(edit self, choice: Choice) {
   @preferred.push_unique(choice)
 }
 
-pub data Agreement { settings: Settings, dropped: List<Choice> }
+pub type Reason = unsupported | conflict | too_narrow
+pub data Dropped { choice: Choice, reason: Reason }
+pub data Agreement { settings: Settings, dropped: List<Dropped> }
 
 // Grants each preference in turn, unless it clashes with the requirements or an earlier one.
 pub fn Ticket.negotiate(self) -> Agreement {
   claim is_acceptable(result.settings, @printer, @required)
-  claim result.dropped == @preferred.filter(choice => not result.settings.meets(choice))
+  claim names_what_is_dropped(result, @preferred)
+  claim every dropped in result.dropped { dropped.reason == usual_reason(@printer, dropped.choice) }
 
   // No acceptable settings grant a dropped preference without giving up an earlier one.
   claim every other: Settings {
     if is_acceptable(other, @printer, @required) { not beats(other, result.settings, @preferred) }
   }
 
-  var best = copy @candidates
-  for at, choice in @preferred {
-    invariant best.size > 0 and every kept in best { @candidates.has(kept) }
+  @agree_on(grant(@preferred, @candidates)[0], too_narrow: [])
+}
+
+// Negotiates among just the settings whose page holds the widest line.
+pub fn Ticket.fit(self, widest: WidestLine) -> Agreement fails Refusal {
+  allowed = @candidates.filter(settings => @allows_paper(settings.paper))
+  wide_enough = allowed.filter(settings => document.page_size(settings).columns >= widest.columns)
+  if wide_enough.is_empty() {
+    most = allowed.map(settings => document.page_size(settings).columns).max()
+      else panic("a4 goes with every other option")
+    fail Refusal(
+      :too_wide,
+      "line {widest.number} needs {widest.columns} columns, and at most {most} fit",
+    )
+  }
+
+  // Of equals this takes the first, which has the defaults.
+  best = grant(@preferred, wide_enough)
+  chosen = best.min_by(settings => (settings.pitch.columns_per_inch, Int(settings.orientation)))
+    else panic("granting leaves some settings")
+  too_narrow = @preferred.filter(
+    choice => allowed.any(settings => settings.meets(choice))
+      and not wide_enough.any(settings => settings.meets(choice))
+  )
+  @agree_on(chosen, too_narrow)
+}
+
+// A wide line never moves a job to a paper that the caller didn't name, other than the default.
+fn Ticket.allows_paper(self, paper: Paper) -> Bool {
+  paper is :a4 or @required.has(:paper(paper)) or @preferred.has(:paper(paper))
+}
+
+fn Ticket.agree_on(self, settings: Settings, too_narrow: [Choice]) -> Agreement {
+  unmet = @preferred.filter(choice => not settings.meets(choice))
+  dropped = unmet.map(choice => Dropped { choice, reason: @reason_to_drop(choice, too_narrow) })
+  Agreement { settings, dropped }
+}
+
+fn Ticket.reason_to_drop(self, choice: Choice, too_narrow: [Choice]) -> Reason {
+  if too_narrow.has(choice) { return :too_narrow }
+  if @printer.offers(choice) { :conflict } else { :unsupported }
+}
+
+spec fn usual_reason(printer: Printer, choice: Choice) -> Reason {
+  is_possible = any settings: Settings { printer.supports(settings) and settings.meets(choice) }
+  if is_possible { :conflict } else { :unsupported }
+}
+
+pub spec fn names_what_is_dropped(agreement: Agreement, preferred: [Choice]) -> Bool {
+  agreement.dropped.map(dropped => dropped.choice)
+    == preferred.filter(choice => not agreement.settings.meets(choice))
+}
+
+// Returns the candidates that are left, in order, once each preference has been granted if it can
+// be.
+fn grant(preferred: [Choice], candidates: [Settings]) -> List<Settings> {
+  require candidates.size > 0
+  claim result.size > 0 and every kept in result { candidates.has(kept) }
+  claim every kept in result {
+    every other in candidates { not beats(other, kept, preferred) }
+  }
+
+  var best = copy candidates
+  for at, choice in preferred {
+    invariant best.size > 0 and every kept in best { candidates.has(kept) }
     invariant every kept in best {
-      every other in @candidates {
+      every other in candidates {
         best.has(other) == every earlier in 0..at {
-          other.meets(@preferred[earlier]) or not kept.meets(@preferred[earlier])
+          other.meets(preferred[earlier]) or not kept.meets(preferred[earlier])
         }
       }
     }
 
     invariant every kept in best {
-      every other in @candidates { not beats(other, kept, @preferred[..at]) }
+      every other in candidates { not beats(other, kept, preferred[..at]) }
     }
 
     granting = best.filter(settings => settings.meets(choice))
     if not granting.is_empty() { best = granting }
   }
 
-  settings = best[0]
-  Agreement { settings, dropped: @preferred.filter(choice => not settings.meets(choice)) }
+  best
 }
 
 // Whether `a` grants some preference that `b` doesn't, as well as all the earlier ones that `b`
