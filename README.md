@@ -50,6 +50,7 @@ without a line that was refused. Otherwise a connection can run one job after an
 | | `PREFER option=value` | Is granted if it fits with the requirements and the earlier preferences that were granted. |
 | | `PAGES 1-3,7,10-` | Selects pages of the wrapped document. The default is all of them. |
 | | `COPIES n` | Asks for 1 to 999 collated copies. |
+| | `FIT` | Has the settings chosen so that no line is wrapped, as described below. |
 | | `DATA` | Is followed by the document and a line with only `.`, and replies with the quote. Double the dot that starts any other line. |
 | | `CANCEL` | Ends the job. |
 | After the quote | `CONFIRM` or `CANCEL` | Sends the sheets, or doesn't, and ends the job. |
@@ -79,13 +80,26 @@ feeds is as wide as its widest piece. If any line is wider than the page, the qu
 as `WRAPPED 300 WIDEST 132 COLUMNS 87` just before `PAGES`. That's how many lines are too wide, the
 greatest width, and the page's columns. The whole document counts, whatever `PAGES` selects.
 
+With `FIT`, which holds for that job alone, the settings are chosen once the document has arrived:
+
+1. Start from the printer's settings that meet every requirement, and whose paper is a4 or one that
+   the job required or preferred.
+2. Keep those whose page is wide enough for the widest line.
+3. Grant the preferences in order among those. So `FIT` outranks a preference, and never a requirement.
+4. Of what's left, take the lowest pitch, then portrait before landscape, then the defaults.
+
+A preference that some settings of step 1 meet, and none of step 2, is dropped as `too_narrow`. If
+step 2 leaves nothing, the reply to the closing dot names the first of the widest lines and the widest
+page of step 1, as in `ERROR too_wide line 2 needs 214 columns, and at most 213 fit`. Page numbers,
+`PAGES`, the limit on pages and the sheet count all go by the settings that were chosen.
+
 A caller that's silent for a minute is cut off, and so is one that leaves the replies unread for that
 long. It may send 10 MiB beyond a reply that it hasn't read, which is room for one more job of up
 to a million lines. A script with more than that has to read as it sends, or use a connection for
 each job.
 
 The error codes are `bad_command`, `bad_value`, `out_of_order`, `unsupported`, `conflict`,
-`bad_text`, `no_pages`, `too_large`, `timeout`, `busy` and `shutting_down`.
+`bad_text`, `no_pages`, `too_large`, `too_wide`, `timeout`, `busy` and `shutting_down`.
 
 ## What's proved
 

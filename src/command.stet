@@ -11,6 +11,7 @@ pub type Command =
   | preferred(Choice)
   | pages(List<Range>)
   | copies(Copies)
+  | fit
   | document
   | confirm
   | cancel
@@ -29,6 +30,7 @@ pub fn parse(line: [u8]) -> Command fails Refusal {
     ["copies", count] => :copies(
       parse_copies(count) else fail Refusal(:bad_value, "expected 1 to {job.max_copies} copies")
     )
+    ["fit"] => :fit
     ["data"] => :document
     ["confirm"] => :confirm
     ["cancel"] => :cancel
@@ -69,6 +71,8 @@ expect parse("PAGES 3-1") fails Refusal { code: :bad_value, .. }
 expect parse("COPIES 999") == :copies(999)
 expect parse("COPIES 1000") fails Refusal { code: :bad_value, .. }
 expect parse("COPIES 0") fails Refusal { code: :bad_value, .. }
+expect parse("Fit") == :fit
+expect parse("FIT yes") fails Refusal { code: :bad_command, .. }
 expect parse("PRINTERS") == :list_printers
 expect parse("  Quit ") == :quit
 expect parse("") fails Refusal { code: :bad_command, .. }

@@ -8,7 +8,7 @@ import ./wrap { Columns }
 pub const max_size = 8 << 20
 pub const max_pages = 10_000
 
-const form_feed = '\u{c}'
+pub const form_feed = '\u{c}'
 
 pub type Rows = Int where it >= 1
 pub data PageSize { columns: Columns, rows: Rows }
@@ -115,13 +115,7 @@ pub fn Paginator.add_line(edit self, bytes: [u8]) fails Refusal {
       and ink_of_rows(@rows()) == ink_of_rows((old self).rows()) + ink_of_line(bytes)
   }
 
-  // A tab counts at its widest, so that the limit also bounds the memory that the pages take.
-  @size += bytes.size + 1 + bytes.count(byte => byte == '\t') * (wrap.tab_width - 1)
-  if @size > max_size {
-    fail Refusal(:too_large, "the document is over {max_size} bytes")
-  }
-
-  text = printable_text(bytes)
+  text = accept_line(edit @size, bytes)
   parts = text.split(form_feed).list()
   proof parts_keep_ink(text, parts)
   var width = 0
@@ -216,6 +210,17 @@ fn Paginator.end_page(edit self) fails Refusal {
 
   @pages.push(replace(edit @open_page, ""))
   @open_rows = 0
+}
+
+// Returns a line's text, and adds the line to the document's size so far.
+pub fn accept_line(edit size: Size, bytes: [u8]) -> Str fails Refusal {
+  // A tab counts at its widest, so that the limit also bounds the memory that the pages take.
+  size += bytes.size + 1 + bytes.count(byte => byte == '\t') * (wrap.tab_width - 1)
+  if size > max_size {
+    fail Refusal(:too_large, "the document is over {max_size} bytes")
+  }
+
+  printable_text(bytes)
 }
 
 fn printable_text(bytes: [u8]) -> Str fails Refusal {

@@ -15,7 +15,7 @@ claim never uses talk.send_sheet except [talk.print]
 claim never uses talk.print except [talk.take_job]
 
 // Likewise, every line is read as a command or as part of a document.
-claim never uses listener.Connection.read_line except [talk.read_command, talk.read_document]
+claim never uses listener.Connection.read_line except [talk.read_command, talk.read_document_line]
 
 // `send` doesn't read while it waits, so it and a caller that's still sending would wait forever.
 claim never uses listener.Connection.send except [listener.Connection.send_while_reading]

@@ -186,6 +186,103 @@ test "the warning covers pages that aren't selected, and follows the dropped pre
   })
 }
 
+fn xs(count: Size) -> Text { "x".repeat(count) }
+
+test "FIT keeps a table's lines whole, for that job alone" with scenarios {
+  with_server(() => {
+    options = "FIT\nREQUIRE sides=two\nPAGES 2-\nfit\nCOPIES 2\n"
+    expect send("a", "PRINTER office\n{options}DATA\n") == "OK\n".repeat(6) + go_ahead
+    expect send("a", wide_table()) == """
+      SETTINGS paper=a4 sides=two staple=no punch=no orientation=landscape pitch=15
+      PAGES 5 OF 6
+      OK quote sheets=6
+
+      """
+    row = "|{xs(132)}\n"
+    var sheets = ""
+    for at in 0..2 {
+      for sheet in 1..=2 {
+        sheets.add("SHEET {3 * at + sheet} COPY {at + 1}\n")
+        sheets.add(
+          "FRONT PAGE {2 * sheet}\n{row.repeat(58)}BACK PAGE {2 * sheet + 1}\n{row.repeat(58)}"
+        )
+      }
+
+      sheets.add("SHEET {3 * at + 3} COPY {at + 1}\nFRONT PAGE 6\n{row.repeat(10)}BACK BLANK\n")
+    }
+
+    expect send("a", "CONFIRM\n") == sheets + "OK printed sheets=6\n"
+    expect send("a", "PRINTER office\nDATA\n" + wide_table())
+      == "OK\n" + go_ahead + wrapped_table_quote
+  })
+}
+
+test "FIT grants the preferences that leave the page wide enough" with scenarios {
+  with_server(() => {
+    options = "PREFER sides=booklet\nPREFER orientation=portrait\nPREFER pitch=15\nFIT\n"
+    expect quote("office", options, wide_table()) == """
+      SETTINGS paper=a4 sides=one staple=no punch=no orientation=portrait pitch=20
+      DROPPED sides=booklet too_narrow
+      DROPPED pitch=15 conflict
+      PAGES 3 OF 3
+      OK quote sheets=3
+
+      """
+    papers = "PREFER paper=a4\nPREFER paper=a3\nFIT\n"
+    expect quote("press", papers, "{xs(213)}\n.\n").lines()[..2] == [
+      "SETTINGS paper=a4 sides=one staple=no punch=no orientation=landscape pitch=20",
+      "DROPPED paper=a3 conflict",
+    ]
+    expect quote("press", papers, "{xs(214)}\n.\n").lines()[..2] == [
+      "SETTINGS paper=a3 sides=one staple=no punch=no orientation=landscape pitch=15",
+      "DROPPED paper=a4 too_narrow",
+    ]
+  })
+}
+
+test "FIT refuses a document that's too wide, even on a page that isn't selected" with scenarios {
+  with_server(() => {
+    expect quote("office", "FIT\nREQUIRE sides=booklet\n", wide_table())
+      == "ERROR too_wide line 1 needs 132 columns, and at most 96 fit\n"
+    expect quote("press", "FIT\nPAGES 1\n", "Title\u{c}\n{xs(214)}\n{xs(214)}\n.\n")
+      == "ERROR too_wide line 2 needs 214 columns, and at most 213 fit\n"
+  })
+}
+
+test "FIT measures a line as it's printed" with scenarios {
+  with_server(() => {
+    expect quote("desk", "FIT\n", "{xs(87)}{" ".repeat(50)}\n{xs(80)}\u{c}{xs(80)}\n.\n")
+      .ends_with("orientation=portrait pitch=12\nPAGES 2 OF 2\nOK quote sheets=2\n")
+    expect quote("desk", "FIT\n", "..{xs(86)}\r\n.\n").contains("portrait pitch=12\nPAGES")
+    for line in ["\t".repeat(11) + "x", "漢".repeat(44)] {
+      expect quote("desk", "FIT\n", "{line}\n.\n").contains("landscape pitch=12\nPAGES")
+    }
+  })
+}
+
+test "FIT puts off no refusal that doesn't depend on the settings" with scenarios {
+  with_server(() => {
+    expect send_until_closed("FIT\n") == "ERROR out_of_order expected PRINTERS, PRINTER or QUIT\n"
+    expect send_until_closed(
+      "PRINTER press\nFIT\nREQUIRE sides=booklet\nREQUIRE orientation=landscape\n"
+    ) == "OK\nOK\nOK\nERROR conflict press can't combine orientation=landscape with sides=booklet\n"
+    expect send_until_closed("PRINTER desk\nFIT\nDATA\n\u{1b}\n")
+      == "OK\nOK\n{go_ahead}ERROR bad_text the document has the control character 0x1b\n"
+  })
+}
+
+test "too many pages end a job at once, or with FIT at the closing dot" with scenarios {
+  with_server(() => {
+    feeds = "\u{c}".repeat(10_001) + "\n"
+    too_large = "ERROR too_large the document is over 10000 pages\n"
+    expect send_until_closed("PRINTER desk\nDATA\n{feeds}") == "OK\n" + go_ahead + too_large
+    expect quote("desk", "FIT\n", "{feeds}.\n") == too_large
+    expect quote("desk", "FIT\n", "{feeds}{xs(161)}\n.\n")
+      == "ERROR too_wide line 2 needs 161 columns, and at most 160 fit\n"
+    expect quote("desk", "FIT\n", ".\n") == "ERROR no_pages nothing is selected from 0 pages\n"
+  })
+}
+
 // Every portrait page that some printer can make at pitch 12: the printer, its options, and the
 // columns and rows.
 const page_sizes: List<(Text, Text, Text, Size, Size)> = [
@@ -344,7 +441,7 @@ test "one confirmation prints the quoted job once" with scenarios {
 test "nothing is printed for a CONFIRM that's early, misspelled or cut off" with scenarios {
   with_server(() => {
     expect send_until_closed("PRINTER desk\nCONFIRM\nDATA\na\n.\n")
-      == "OK\nERROR out_of_order expected REQUIRE, PREFER, PAGES, COPIES, DATA or CANCEL\n"
+      == "OK\nERROR out_of_order expected REQUIRE, PREFER, PAGES, COPIES, FIT, DATA or CANCEL\n"
     job = "PRINTER desk\nDATA\na\n.\n"
     for line in ["", "YES", "CONFIRMED", "CONFIRM no"] {
       expect send_until_closed("{job}{line}\n").ends_with(

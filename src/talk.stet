@@ -4,13 +4,14 @@ import tasks
 import server/listener
 import ./command { Command }
 import ./document { Document, Page, PageSize, Paginator }
+import ./draft { Draft }
 import ./job { Copies, Job }
 import ./printer { Choice, Printer }
 import ./ranges { Range }
 import ./refusal { Refusal }
 import ./reply
 import ./sheets { Sheet }
-import ./ticket { Ticket }
+import ./ticket { Agreement, Ticket }
 
 const max_line_size = 64 << 10
 
@@ -59,7 +60,7 @@ fn converse(edit connection: listener.Connection) {
 }
 
 fn take_job(edit connection: listener.Connection, printer: Printer) {
-  claim before read_document(_, _) { Ticket.add_requirement never failed }
+  claim before read_document(_, _, _) { Ticket.add_requirement never failed }
 
   // The printer can do the job, which meets every REQUIRE that the caller sent.
   claim before reply.quote(quoted) { printer.supports(quoted.agreement.settings) }
@@ -84,7 +85,7 @@ fn take_job(edit connection: listener.Connection, printer: Printer) {
   claim before reply.quote(quoted) {
     any read_order returned some(order) {
       order.ticket.printer == printer
-        and quoted.agreement == order.ticket.negotiate()
+        and read_document(ticket: order.ticket, must_fit: order.must_fit) returned _
         and quoted.selected == ranges.select(order.wanted, quoted.pages.size)
         and quoted.copies == order.copies
     }
@@ -97,12 +98,12 @@ fn take_job(edit connection: listener.Connection, printer: Printer) {
     }
   }
 
-  // The job's pages are the ones that were laid out for its own settings.
+  // The job's settings and pages are the ones that were settled for its document.
   claim before reply.quote(quoted) {
-    any read_document(_, page_size) returned laid_out {
-      laid_out.pages == quoted.pages
-        and laid_out.overflow == quoted.overflow
-        and page_size == document.page_size(quoted.agreement.settings)
+    any read_document returned settled {
+      settled.0 == quoted.agreement
+        and settled.1.pages == quoted.pages
+        and settled.1.overflow == quoted.overflow
     }
   }
 
@@ -130,12 +131,11 @@ fn take_job(edit connection: listener.Connection, printer: Printer) {
     after listener.Connection.send_while_reading returned _ { read_command called }
   }
 
-  Order { ticket, wanted, copies } =
+  Order { ticket, wanted, copies, must_fit } =
     read_order(edit connection, printer) else return send(edit connection, "OK canceled\n")
 
-  agreement = ticket.negotiate()
   send(edit connection, "OK send the document, and then a line with only a dot\n")
-  laid_out = read_document(edit connection, document.page_size(agreement.settings))
+  (agreement, laid_out) = read_document(edit connection, ticket, must_fit)
 
   quoted = Job(agreement, laid_out, wanted, copies)
   send(edit connection, reply.quote(quoted))
@@ -146,7 +146,12 @@ fn take_job(edit connection: listener.Connection, printer: Printer) {
   }
 }
 
-data Order { ticket: Ticket, wanted: List<Range> = [ranges.every_page], copies: Copies = 1 }
+data Order {
+  ticket: Ticket,
+  wanted: List<Range> = [ranges.every_page],
+  copies: Copies = 1,
+  must_fit: Bool = false,
+}
 
 // Reads a job's options, up to DATA. Returns none if the caller cancels.
 fn read_order(edit connection: listener.Connection, printer: Printer) -> Order? {
@@ -174,9 +179,11 @@ fn read_order(edit connection: listener.Connection, printer: Printer) -> Order? 
       :preferred(choice) => order.ticket.add_preference(choice)
       :pages(wanted) => order.wanted = wanted
       :copies(copies) => order.copies = copies
+      :fit => order.must_fit = true
       :document => return order
       :cancel => return none
-      else => fail Refusal(:out_of_order, "expected REQUIRE, PREFER, PAGES, COPIES, DATA or CANCEL")
+      else =>
+        fail Refusal(:out_of_order, "expected REQUIRE, PREFER, PAGES, COPIES, FIT, DATA or CANCEL")
     }
   }
 }
@@ -201,6 +208,7 @@ spec fn is_order_of(order: Order, commands: [Command]) -> Bool {
     and order.ticket.preferred == preferences(commands)
     and order.wanted == last_pages(commands)
     and order.copies == last_copies(commands)
+    and order.must_fit == commands.has(:fit)
 }
 
 // Each preference counts from where it's first sent.
@@ -220,7 +228,30 @@ spec fn last_copies(commands: [Command]) -> Int {
   if last is :copies(copies) { copies } else { last_copies(commands[..commands.size - 1]) }
 }
 
-fn read_document(edit connection: listener.Connection, page_size: PageSize) -> Document {
+// Settles the job's settings, and lays its document out for them. Only FIT has to wait for the
+// whole document, so without it a job is refused as soon as it has too many pages.
+fn read_document(
+  edit connection: listener.Connection,
+  ticket: Ticket,
+  must_fit: Bool,
+) -> (Agreement, Document) {
+  if must_fit {
+    held = read_draft(edit connection)
+    agreement = ticket.fit(held.widest)
+    (agreement, held.lay_out(document.page_size(agreement.settings)))
+  } else {
+    agreement = ticket.negotiate()
+    (agreement, read_pages(edit connection, document.page_size(agreement.settings)))
+  }
+}
+
+fn read_draft(edit connection: listener.Connection) -> Draft {
+  var held = Draft()
+  while read_document_line(edit connection) is some(line) { held.add_line(line) }
+  held
+}
+
+fn read_pages(edit connection: listener.Connection, page_size: PageSize) -> Document {
   claim if succeeds {
     every page in result.pages { document.fits(page, page_size) }
   }
@@ -243,12 +274,19 @@ fn read_document(edit connection: listener.Connection, page_size: PageSize) -> D
     invariant document.ink_of_rows(paginator.rows()) == ink_received()
     invariant paginator.rows() == document.rows_wrapped()
 
-    line = connection.read_line(max_line_size)
-    if line == "." { return paginator.finish() }
-
-    // A leading dot is doubled, as in SMTP. One that a caller forgot to double is kept.
-    paginator.add_line(if line.starts_with("..") { line[1..] } else { line[..] })
+    line = read_document_line(edit connection) else return paginator.finish()
+    paginator.add_line(line)
   }
+}
+
+// Returns none for the closing dot.
+fn read_document_line(edit connection: listener.Connection) -> List<u8>? {
+  var line = connection.read_line(max_line_size)
+  if line == "." { return none }
+
+  // A leading dot is doubled, as in SMTP. One that a caller forgot to double is kept.
+  if line.starts_with("..") { line.remove(0) }
+  line
 }
 
 spec fn ink_received() -> [Char] {
