@@ -488,6 +488,34 @@ test "a whole job gets the model's replies" (
   })
 }
 
+type Preferences = List<model.Value> where it.size <= 6
+type LineWidth = Int where 50 <= it <= 325
+
+test "a job with FIT gets the model's replies" (
+  printer: model.Printer,
+  required: model.Value?,
+  preferred: Preferences,
+  width: LineWidth,
+) with scenarios {
+  with_server(() => {
+    var requests = preferred.map(value => model.Request.preferred(value)) + [:fit]
+    if required is some(value) { requests.push(:required(value)) }
+    expect_models_replies(printer, requests, "Title\n{xs(width - 2)} y  \n".repeat(25))
+  })
+}
+
+test "with FIT, every pair of choices gets the model's replies" with scenarios {
+  (printer, width) = (each(model.Printer.all), each(88, 132, 214))
+  with_server(() => {
+    for a in model.Value.all {
+      for b in model.Value.all {
+        expect_models_replies(printer, [:preferred(a), :fit, :required(b)], "{xs(width)}\n")
+        expect_models_replies(printer, [:fit, :preferred(a), :preferred(b)], "{xs(width)}\n")
+      }
+    }
+  })
+}
+
 test "every pair of choices gets the model's replies" with scenarios {
   printer = each(model.Printer.all)
   with_server(() => {

@@ -115,7 +115,7 @@ pub type Value =
 pub type Few = Int where 1 <= it <= 3
 pub type PageNumber = Int where 1 <= it <= 9
 pub type Span = single(PageNumber) | between(PageNumber, PageNumber) | onward(PageNumber)
-pub type Request = required(Value) | preferred(Value) | pages(Span, Span) | copies(Few)
+pub type Request = required(Value) | preferred(Value) | pages(Span, Span) | copies(Few) | fit
 
 table option_of(value: Value) -> Str {
   :a4 or :a5 or :a3 or :letter or :legal or :tabloid => "paper"
@@ -159,6 +159,7 @@ pub fn script(printer: Printer, requests: [Request], text: Str) -> Text {
     :preferred(value) => "PREFER {choice_text(value)}\n"
     :pages(a, b) => "PAGES {span_text(a)},{span_text(b)}\n"
     :copies(count) => "COPIES {count}\n"
+    :fit => "FIT\n"
   })
 
   body = "DATA\n{text}".replace("\n.", "\n..")
@@ -179,6 +180,32 @@ fn can_do(printer: Printer, values: [Value]) -> Bool {
 
 fn reason(printer: Printer, value: Value) -> Text {
   if can_do(printer, [value]) { "conflict" } else { "unsupported" }
+}
+
+// Every way for the printer to meet the requirements, with one value for each option, on the papers
+// that FIT may use.
+fn settings_to_fit(printer: Printer, required: [Value], preferred: [Value]) -> List<List<Value>> {
+  var found: List<List<Value>> = [[]]
+  for option in ["paper", "sides", "staple", "punch", "orientation", "pitch"] {
+    values = Value.all.filter(value => option_of(value) == option)
+    found = found
+      .flat_map(start => values.map(value => start + [value]))
+      .filter(start => can_do(printer, start + required))
+  }
+
+  found.filter(settings => settings[0] is :a4 or (required + preferred).has(settings[0]))
+}
+
+// Returns the last ones standing, after each preference and then each default has had its turn.
+fn best_fit(wide_enough: [List<Value>], preferred: [Value]) -> List<Value> {
+  defaults: List<Value> = [:pitch_12, :pitch_15, :portrait, :a4, :one, :unstapled, :unpunched]
+  var left = copy wide_enough
+  for value in preferred + defaults {
+    if left.any(settings => settings.has(value)) { left.retain(settings => settings.has(value)) }
+  }
+
+  [only] = left else panic("the rules leave a tie")
+  only
 }
 
 // A portrait page's width and height, in hundredths of a millimeter.
@@ -249,12 +276,25 @@ pub fn replies(printer: Printer, requests: [Request], text: Str) -> Text {
       :preferred(value) => _ = preferred.push_unique(value)
       :pages(a, b) => spans = [a, b]
       :copies(count) => copies = count
+      :fit => {}
     }
 
     out.add("OK\n")
   }
 
   out.add("OK send the document, and then a line with only a dot\n")
+  widths = line_widths(text)
+  widest = widths.max() else 0
+  var too_narrow = List<Value>()
+  if requests.has(:fit) {
+    allowed = settings_to_fit(printer, granted, preferred)
+    wide_enough = allowed.filter(settings => page_size(settings).0 >= widest)
+    if wide_enough.is_empty() { return "{out}ERROR too_wide" }
+    granted = best_fit(wide_enough, preferred)
+    too_narrow = preferred.filter(value => allowed.any(settings => settings.has(value)))
+    too_narrow.retain(value => not wide_enough.any(settings => settings.has(value)))
+  }
+
   for value in preferred {
     if can_do(printer, granted + [value]) { granted.push(value) }
   }
@@ -276,12 +316,11 @@ pub fn replies(printer: Printer, requests: [Request], text: Str) -> Text {
   out.add("SETTINGS {settings.map(value => choice_text(value)).join(" ")}\n")
   for value in preferred {
     if not settings.has(value) {
-      out.add("DROPPED {choice_text(value)} {reason(printer, value)}\n")
+      why = if too_narrow.has(value) { "too_narrow" } else { reason(printer, value) }
+      out.add("DROPPED {choice_text(value)} {why}\n")
     }
   }
 
-  widths = line_widths(text)
-  widest = widths.max() else 0
   if widest > columns {
     out.add("WRAPPED {widths.count(width => width > columns)} WIDEST {widest} COLUMNS {columns}\n")
   }
