@@ -125,10 +125,8 @@ pub fn Paginator.add_line(edit self, bytes: [u8]) fails Refusal {
 
     if at > 0 { @end_page() }
 
-    chars = wrap.expand_tabs(part)
-    width = max(width, wrap.columns_needed(chars))
-
     // A form feed with only spaces beside it doesn't leave an empty row.
+    chars = wrap.expand_tabs(part)
     prove ink_of_parts(parts[..at + 1]) == ink_of_parts(parts[..at]) + wrap.ink(chars)
     if parts.size > 1 and chars.all(char => char == ' ') {
       prove wrap.ink(chars) == []
@@ -136,7 +134,13 @@ pub fn Paginator.add_line(edit self, bytes: [u8]) fails Refusal {
     }
 
     proof has_no_newline(part)
-    @add_rows(wrap.into_rows(chars, @page_size.columns))
+    rows = wrap.into_rows(chars, @page_size.columns)
+    @add_rows(rows)
+
+    // A part that stayed whole isn't too wide, so most don't have to be measured again.
+    if rows[0] != wrap.without_trailing_spaces(chars) {
+      width = max(width, wrap.columns_needed(chars))
+    }
   }
 
   if width > @page_size.columns {

@@ -125,7 +125,7 @@ fn leading_spaces(chars: [Char]) -> Size {
   chars.find_where(char => char != ' ') else chars.size
 }
 
-fn without_trailing_spaces(chars: [Char]) -> [Char] {
+pub fn without_trailing_spaces(chars: [Char]) -> [Char] {
   claim ink(result) == ink(chars) and width(result) <= width(chars)
 
   last = chars.find_last_where(char => char != ' ') else -1
