@@ -101,19 +101,56 @@ def check_largest_job():
         check_random_job(0)
 
 
-def check_job_sent_ahead():
-    # The first job's sheet is the largest there can be, and the second job is the longest to send:
-    # 10,000 pages and 8 MiB, with CR LF and a doubled dot on every line.
-    first = ["REQUIRE sides=two", "COPIES 3", "DATA", *["\u0301" * 32_767] * 128]
-    second = ["DATA", *["..xxxxxxx"] * 708_608, *["..xxxxxx"] * 251_392]
-    assert sum(map(len, second[1:])) == 8 << 20
-    lines = []
-    for job in [first, second]:
-        lines += ["PRINTER press", "REQUIRE paper=tabloid", *job, ".", "CONFIRM"]
+def check_random_fit(seed):
+    rng = random.Random(seed)
+    widest = rng.randint(60, 213)
+    lines = ["".join(rng.choices("ab  ", k=rng.randrange(widest))) for _ in range(rng.randrange(300))]
+    lines.insert(rng.randint(0, len(lines)), "x" * widest)
+    a4_pages = [(87, 64), (128, 43), (160, 58), (213, 72)]
+    height = next(height for columns, height in a4_pages if columns >= widest)
+    rows = [line.rstrip() for line in lines]
+    [sheets] = print_job(["FIT"], lines)
+    pages = [rows[at : at + height] for at in range(0, len(rows), height)]
+    assert read_through(sheets) == list(enumerate(pages, 1)), seed
+
+
+def replies_to(lines):
+    """Sends all of the lines before it reads any reply."""
     with socket.create_connection(("127.0.0.1", PORT), timeout=30) as caller:
         caller.sendall("\r\n".join([*lines, ""]).encode())
         caller.shutdown(socket.SHUT_WR)
-        replies = caller.makefile("rb").read()
+        return caller.makefile("rb").read()
+
+
+def check_page_limit_goes_by_chosen_settings():
+    body = ["DATA", *["x"] * 700_000, "x" * 100, "."]
+    too_large = b"\nERROR too_large the document is over 10000 pages\n"
+    assert replies_to(["PRINTER office", *body]).endswith(too_large)
+    assert replies_to(["PRINTER office", "FIT", "REQUIRE orientation=portrait", *body]).endswith(
+        b" orientation=portrait pitch=15\nPAGES 8236 OF 8236\nOK quote sheets=8236\n"
+    )
+    # These are the most lines that FIT can have to hold.
+    assert replies_to(["PRINTER office", "FIT", "DATA", *[""] * (8 << 20), "."]).endswith(too_large)
+
+
+def check_largest_fit():
+    # The most rows there can be: 10,000 pages of 160, in exactly 8 MiB.
+    lines = ["x" * 5] * 388_412 + ["x" * 4] * 1_211_587 + ["x" * 200]
+    assert sum(len(line) + 1 for line in lines) == 8 << 20
+    [sheets] = print_job(["FIT", "PREFER paper=tabloid", "PREFER orientation=portrait"], lines)
+    assert len(sheets) == 10_000
+    assert [row for _, rows in read_through(sheets) for row in rows] == lines
+
+
+def check_job_sent_ahead(options, second):
+    # The first job's sheet is the largest there can be, and the second job is the longest to send:
+    # 10,000 pages and 8 MiB, with CR LF and a doubled dot on every line.
+    first = ["REQUIRE sides=two", "COPIES 3", "DATA", *["\u0301" * 32_767] * 128]
+    assert sum(map(len, second)) == 8 << 20
+    lines = []
+    for job in [first, ["DATA", *second]]:
+        lines += ["PRINTER press", *options, *job, ".", "CONFIRM"]
+    replies = replies_to(lines)
     assert replies.count(b"\nSHEET ") == 3 + 10_000
     assert replies.endswith(b"\nOK printed sheets=10000\n")
 
@@ -161,8 +198,15 @@ def running_server(**settings):
 with running_server():
     with ThreadPoolExecutor(16) as pool:
         list(pool.map(check_random_job, range(200)))
+        list(pool.map(check_random_fit, range(200)))
     check_largest_job()
-    check_job_sent_ahead()
+    check_largest_fit()
+    check_page_limit_goes_by_chosen_settings()
+    check_job_sent_ahead(["REQUIRE paper=tabloid"], ["..xxxxxxx"] * 708_608 + ["..xxxxxx"] * 251_392)
+    check_job_sent_ahead(
+        ["FIT", "REQUIRE paper=letter", "REQUIRE pitch=20"],
+        ["..xxxxxxx"] * 388_608 + ["..xxxxxx"] * 611_392,
+    )
     check_longest_lines()
 
 with running_server(STET_MEMORY="256M"):
