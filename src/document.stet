@@ -71,6 +71,62 @@ pub spec fn ink_of_line(bytes: [u8]) -> [Char] {
   chars_of(text).filter(char => char != ' ' and char != '\t' and char != form_feed)
 }
 
+// The parts of a line between its form feeds.
+pub spec fn parts_of(line: [u8]) -> [List<u8>] { line.parts(form_feed) }
+
+// A part as it's printed if it isn't wrapped.
+spec fn whole_row(part: [u8]) -> [Char] {
+  text = part.utf8() else return []
+  wrap.trimmed(wrap.expanded(chars_of(text)))
+}
+
+pub spec fn widest_part(parts: [List<u8>]) -> Int {
+  claim result >= 0
+
+  last = parts.last() else return 0
+  max(widest_part(parts[..parts.size - 1]), wrap.width(whole_row(last)))
+}
+
+pub spec fn width_of_line(line: [u8]) -> Int { widest_part(parts_of(line)) }
+
+pub spec fn greatest_width(lines: [List<u8>]) -> Int {
+  claim result >= 0 and every line in lines { width_of_line(line) <= result }
+
+  last = lines.last() else return 0
+  max(greatest_width(lines[..lines.size - 1]), width_of_line(last))
+}
+
+// One row for each part, unless it's blank and beside a form feed.
+spec fn whole_rows(parts: [List<u8>], has_form_feed: Bool) -> [List<Char>] {
+  parts.flat_map(part => if has_form_feed and whole_row(part).is_empty() {
+    []
+  } else {
+    [whole_row(part)]
+  })
+}
+
+pub spec fn unwrapped(line: [u8]) -> [List<Char>] {
+  whole_rows(parts_of(line), parts_of(line).size > 1)
+}
+
+// Whether these rows have all of the lines' text and no other, and have each line whole if all fit.
+pub spec fn are_rows_for(rows: [List<Char>], lines: [List<u8>], columns: Int) -> Bool {
+  ink_of_rows(rows) == lines.flat_map(line => ink_of_line(line))
+    and (greatest_width(lines) > columns or rows == lines.flat_map(line => unwrapped(line)))
+}
+
+pub spec fn is_overflow_of(overflow: Overflow, lines: [List<u8>], columns: Int) -> Bool {
+  overflow.line_count == lines.count(line => width_of_line(line) > columns)
+    and (overflow.line_count > 0) == (greatest_width(lines) > columns)
+    and overflow.widest == if overflow.line_count > 0 { greatest_width(lines) } else { 0 }
+}
+
+pub spec fn is_layout_of(laid_out: Document, lines: [List<u8>], size: PageSize) -> Bool {
+  (every page in laid_out.pages { fits(page, size) })
+    and are_rows_for(all_rows(laid_out.pages), lines, size.columns)
+    and is_overflow_of(laid_out.overflow, lines, size.columns)
+}
+
 // Whether the page has only whole rows, and they're inside its edges.
 pub spec fn fits(page: Str, size: PageSize) -> Bool {
   has_whole_rows(page)
@@ -100,6 +156,11 @@ pub type Paginator {
 // All the rows so far, as a reader of the pages would find them.
 pub spec fn Paginator.rows(self) -> [List<Char>] { all_rows(@pages) + rows_of(@open_page) }
 
+pub spec fn Paginator.holds(self, lines: [List<u8>]) -> Bool {
+  are_rows_for(@rows(), lines, @page_size.columns)
+    and is_overflow_of(@overflow, lines, @page_size.columns)
+}
+
 pub fn Paginator.new(page_size: PageSize) -> Paginator { Paginator { page_size } }
 
 // Adds a line of the document, which comes without its line ending.
@@ -108,12 +169,8 @@ pub fn Paginator.add_line(edit self, bytes: [u8]) fails Refusal {
 
   // Each row that comes from wrapping is added once, in order, and no other is.
   claim if succeeds { @rows() == (old self).rows() + rows_wrapped() }
-
-  // None of the line's text is lost, and none is added.
-  claim if succeeds {
-    bytes.utf8() is not none
-      and ink_of_rows(@rows()) == ink_of_rows((old self).rows()) + ink_of_line(bytes)
-  }
+  claim if succeeds { bytes.utf8() is not none and @has_added(bytes, old self) }
+  claim if fails Refusal(refusal) { refusal.code is :bad_text | :too_large }
 
   text = accept_line(edit @size, bytes)
   parts = text.split(form_feed).list()
@@ -122,6 +179,13 @@ pub fn Paginator.add_line(edit self, bytes: [u8]) fails Refusal {
   for at, part in parts {
     invariant @page_size == old @page_size and @rows() == (old self).rows() + rows_wrapped()
     invariant ink_of_rows(@rows()) == ink_of_rows((old self).rows()) + ink_of_parts(parts[..at])
+    invariant @overflow == old @overflow
+    invariant if widest_part(parts_of(bytes)[..at]) <= @page_size.columns {
+      width <= @page_size.columns
+        and @rows() == (old self).rows() + whole_rows(parts_of(bytes)[..at], parts.size > 1)
+    } else {
+      width == widest_part(parts_of(bytes)[..at])
+    }
 
     if at > 0 { @end_page() }
 
@@ -151,6 +215,18 @@ pub fn Paginator.add_line(edit self, bytes: [u8]) fails Refusal {
   }
 }
 
+// None of the line's text is lost, and none is added. If it fits it's kept whole, or else it's
+// counted.
+pub spec fn Paginator.has_added(self, line: [u8], before: Paginator) -> Bool {
+  ink_of_rows(@rows()) == ink_of_rows(before.rows()) + ink_of_line(line)
+    and if width_of_line(line) <= @page_size.columns {
+      @rows() == before.rows() + unwrapped(line) and @overflow == before.overflow
+    } else {
+      @overflow.line_count == before.overflow.line_count + 1
+        and @overflow.widest == max(before.overflow.widest, width_of_line(line))
+    }
+}
+
 pub spec fn rows_wrapped() -> [List<Char>] {
   wrap.into_rows.calls.flat_map(call => call.result else [])
 }
@@ -172,6 +248,7 @@ fn Paginator.add_rows(edit self, rows: [List<Char>]) fails Refusal {
   proved require every row in rows { wrap.width(row) <= @page_size.columns and not row.has('\n') }
   claim @page_size == old @page_size
   claim if succeeds { @rows() == (old self).rows() + rows }
+  claim if fails Refusal(refusal) { refusal.code is :too_large }
 
   for row in rows { @add_row(row) }
 }
@@ -218,6 +295,8 @@ fn Paginator.end_page(edit self) fails Refusal {
 
 // Returns a line's text, and adds the line to the document's size so far.
 pub fn accept_line(edit size: Size, bytes: [u8]) -> Str fails Refusal {
+  claim if succeeds { result.bytes == bytes and not result.has('\n') }
+
   // A tab counts at its widest, so that the limit also bounds the memory that the pages take.
   size += bytes.size + 1 + bytes.count(byte => byte == '\t') * (wrap.tab_width - 1)
   if size > max_size {

@@ -6,7 +6,7 @@ import ./command { Command }
 import ./document { Document, Page, PageSize, Paginator }
 import ./draft { Draft }
 import ./job { Copies, Job }
-import ./printer { Choice, Printer }
+import ./printer { Choice, Printer, Settings }
 import ./ranges { Range }
 import ./refusal { Refusal }
 import ./reply
@@ -76,7 +76,7 @@ fn take_job(edit connection: listener.Connection, printer: Printer) {
     every read_command returned sent {
       if sent is :preferred(choice) {
         confirmed.agreement.settings.meets(choice)
-          != confirmed.agreement.dropped.any(dropped => dropped.choice == choice)
+          != confirmed.agreement.dropped.map(dropped => dropped.choice).has(choice)
       }
     }
   }
@@ -99,6 +99,7 @@ fn take_job(edit connection: listener.Connection, printer: Printer) {
   }
 
   // The job's settings and pages are the ones that were settled for its document.
+  claim read_document.calls.size <= 1
   claim before reply.quote(quoted) {
     any read_document returned settled {
       settled.0 == quoted.agreement
@@ -235,6 +236,39 @@ fn read_document(
   ticket: Ticket,
   must_fit: Bool,
 ) -> (Agreement, Document) {
+  claim if succeeds { has_whole_document() }
+  claim if succeeds { document.all_rows(result.1.pages) == document.rows_wrapped() }
+  claim if succeeds {
+    document.is_layout_of(result.1, lines_received(), document.page_size(result.0.settings))
+  }
+
+  claim if succeeds {
+    every choice in ticket.preferred {
+      result.0.settings.meets(choice) != result.0.dropped.map(dropped => dropped.choice).has(choice)
+    }
+  }
+
+  claim if succeeds {
+    if must_fit {
+      ticket.is_best_fit(result.0, document.greatest_width(lines_received()))
+    } else {
+      result.0 == ticket.negotiate()
+    }
+  }
+
+  // With FIT, no line is wrapped.
+  claim if succeeds and must_fit {
+    document.all_rows(result.1.pages) == lines_received().flat_map(line => document.unwrapped(line))
+      and result.1.overflow.line_count == 0
+  }
+
+  // A job is only too wide if it has FIT, and nothing that it may use could hold its lines.
+  claim if fails Refusal(refusal) and refusal.code is :too_wide {
+    must_fit and has_whole_document() and every settings: Settings {
+      not ticket.could_hold(settings, document.greatest_width(lines_received()))
+    }
+  }
+
   if must_fit {
     held = read_draft(edit connection)
     agreement = ticket.fit(held.widest)
@@ -246,36 +280,37 @@ fn read_document(
 }
 
 fn read_draft(edit connection: listener.Connection) -> Draft {
+  claim if succeeds { has_whole_document() and result.lines() == lines_received() }
+  claim if fails Refusal(refusal) { refusal.code is not :too_wide }
+
   var held = Draft()
-  while read_document_line(edit connection) is some(line) { held.add_line(line) }
-  held
+  loop {
+    invariant held.lines() == lines_received()
+
+    line = read_document_line(edit connection) else return held
+    held.add_line(line)
+  }
 }
 
 fn read_pages(edit connection: listener.Connection, page_size: PageSize) -> Document {
   claim if succeeds {
-    every page in result.pages { document.fits(page, page_size) }
+    has_whole_document() and document.is_layout_of(result, lines_received(), page_size)
   }
 
   claim if succeeds { document.all_rows(result.pages) == document.rows_wrapped() }
-
-  // A line that can't be read isn't left out.
-  claim if succeeds { listener.Connection.read_line never failed }
-
-  // The pages have the text of every line before the closing dot, in order, and no other.
-  claim if succeeds {
-    document.ink_of_rows(document.all_rows(result.pages)) == ink_received()
-      and last listener.Connection.read_line returned line
-      and line == "."
-  }
+  claim if fails Refusal(refusal) { refusal.code is not :too_wide }
 
   var paginator = Paginator(page_size)
   loop {
-    invariant paginator.page_size == page_size
-    invariant document.ink_of_rows(paginator.rows()) == ink_received()
+    invariant paginator.page_size == page_size and paginator.holds(lines_received())
     invariant paginator.rows() == document.rows_wrapped()
 
+    spec earlier = lines_received()
+    spec before = paginator
     line = read_document_line(edit connection) else return paginator.finish()
+    prove lines_received() == earlier + [line]
     paginator.add_line(line)
+    proof document.holds_one_more(before, paginator, earlier, line)
   }
 }
 
@@ -289,14 +324,21 @@ fn read_document_line(edit connection: listener.Connection) -> List<u8>? {
   line
 }
 
-spec fn ink_received() -> [Char] {
-  listener.Connection.read_line.calls.flat_map(call => ink_sent(call.result else []))
+// Reading went on to the closing dot, and no line was left out because it couldn't be read.
+spec fn has_whole_document() -> Bool {
+  listener.Connection.read_line never failed
+    and last listener.Connection.read_line returned line
+    and line == "."
+}
+
+spec fn lines_received() -> [List<u8>] {
+  listener.Connection.read_line.calls.flat_map(call => lines_sent(call.result else []))
 }
 
 // The closing dot and the first of two leading dots are the protocol's, and not the document's.
-spec fn ink_sent(line: [u8]) -> [Char] {
+spec fn lines_sent(line: [u8]) -> [List<u8>] {
   is_escaped = line.size >= 2 and line[0] == '.' and line[1] == '.'
-  document.ink_of_line(if line == "." or is_escaped { line[1..] } else { line })
+  if line == "." { [] } else if is_escaped { [line[1..]] } else { [line] }
 }
 
 // Sends the copies one after another. Only one sheet's text is held at a time.

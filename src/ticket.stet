@@ -73,8 +73,16 @@ pub fn Ticket.negotiate(self) -> Agreement {
 
 // Negotiates among just the settings whose page holds the widest line.
 pub fn Ticket.fit(self, widest: WidestLine) -> Agreement fails Refusal {
+  claim fails == every settings: Settings { not @could_hold(settings, widest.columns) }
+  claim if succeeds { @is_best_fit(result, widest.columns) }
+
   allowed = @candidates.filter(settings => @allows_paper(settings.paper))
   wide_enough = allowed.filter(settings => document.page_size(settings).columns >= widest.columns)
+  prove every settings: Settings { allowed.has(settings) == @may_use(settings) }
+  prove every settings: Settings {
+    wide_enough.has(settings) == @could_hold(settings, widest.columns)
+  }
+
   if wide_enough.is_empty() {
     most = allowed.map(settings => document.page_size(settings).columns).max()
       else panic("a4 goes with every other option")
@@ -88,11 +96,63 @@ pub fn Ticket.fit(self, widest: WidestLine) -> Agreement fails Refusal {
   best = grant(@preferred, wide_enough)
   chosen = best.min_by(settings => (settings.pitch.columns_per_inch, Int(settings.orientation)))
     else panic("granting leaves some settings")
+  prove best.has(chosen) and every other in best { not is_plainer(other, chosen) }
+  prove every other: Settings {
+    if @could_hold(other, widest.columns) {
+      not beats(other, chosen, @preferred)
+        and best.has(other) == grants_as_much(other, chosen, @preferred)
+    }
+  }
+
   too_narrow = @preferred.filter(
     choice => allowed.any(settings => settings.meets(choice))
       and not wide_enough.any(settings => settings.meets(choice))
   )
+  prove every choice in @preferred {
+    too_narrow.has(choice) == @is_too_narrow(choice, widest.columns)
+  }
+
   @agree_on(chosen, too_narrow)
+}
+
+// The settings that FIT starts from.
+pub spec fn Ticket.may_use(self, settings: Settings) -> Bool {
+  is_acceptable(settings, @printer, @required)
+    and (settings.paper is :a4 or (@required + @preferred).has(:paper(settings.paper)))
+}
+
+pub spec fn Ticket.could_hold(self, settings: Settings, columns: Int) -> Bool {
+  @may_use(settings) and document.page_size(settings).columns >= columns
+}
+
+pub spec fn Ticket.is_best_fit(self, agreement: Agreement, columns: Int) -> Bool {
+  chosen = agreement.settings
+  @could_hold(chosen, columns)
+    and names_what_is_dropped(agreement, @preferred)
+    and (every dropped in agreement.dropped {
+      dropped.reason == @reason_with_fit(dropped.choice, columns)
+    })
+    and every other: Settings {
+      if @could_hold(other, columns) {
+        not beats(other, chosen, @preferred)
+          and not (grants_as_much(other, chosen, @preferred) and is_plainer(other, chosen))
+      }
+    }
+}
+
+spec fn Ticket.reason_with_fit(self, choice: Choice, columns: Int) -> Reason {
+  if @is_too_narrow(choice, columns) { :too_narrow } else { usual_reason(@printer, choice) }
+}
+
+spec fn Ticket.is_too_narrow(self, choice: Choice, columns: Int) -> Bool {
+  (any settings: Settings { @may_use(settings) and settings.meets(choice) })
+    and not any settings: Settings { @could_hold(settings, columns) and settings.meets(choice) }
+}
+
+// Whether `a` has a lower pitch than `b`, or the same pitch and is portrait where `b` isn't.
+spec fn is_plainer(a: Settings, b: Settings) -> Bool {
+  a.pitch.columns_per_inch < b.pitch.columns_per_inch
+    or (a.pitch == b.pitch and a.orientation is :portrait and b.orientation is :landscape)
 }
 
 // A wide line never moves a job to a paper that the caller didn't name, other than the default.
@@ -101,6 +161,17 @@ fn Ticket.allows_paper(self, paper: Paper) -> Bool {
 }
 
 fn Ticket.agree_on(self, settings: Settings, too_narrow: [Choice]) -> Agreement {
+  claim result.settings == settings and names_what_is_dropped(result, @preferred)
+  claim every dropped in result.dropped {
+    @preferred.has(dropped.choice)
+      and dropped.reason
+        == if too_narrow.has(dropped.choice) {
+          :too_narrow
+        } else {
+          usual_reason(@printer, dropped.choice)
+        }
+  }
+
   unmet = @preferred.filter(choice => not settings.meets(choice))
   dropped = unmet.map(choice => Dropped { choice, reason: @reason_to_drop(choice, too_narrow) })
   Agreement { settings, dropped }
@@ -130,6 +201,10 @@ fn grant(preferred: [Choice], candidates: [Settings]) -> List<Settings> {
     every other in candidates { not beats(other, kept, preferred) }
   }
 
+  claim every kept in result {
+    every other in candidates { result.has(other) == grants_as_much(other, kept, preferred) }
+  }
+
   var best = copy candidates
   for at, choice in preferred {
     invariant best.size > 0 and every kept in best { candidates.has(kept) }
@@ -150,6 +225,10 @@ fn grant(preferred: [Choice], candidates: [Settings]) -> List<Settings> {
   }
 
   best
+}
+
+spec fn grants_as_much(a: Settings, b: Settings, preferred: [Choice]) -> Bool {
+  every at in 0..preferred.size { a.meets(preferred[at]) or not b.meets(preferred[at]) }
 }
 
 // Whether `a` grants some preference that `b` doesn't, as well as all the earlier ones that `b`

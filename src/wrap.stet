@@ -10,24 +10,47 @@ pub type Columns = Int where it >= 2
 
 // Replaces each tab with the spaces that reach the next tab stop.
 pub fn expand_tabs(line: Str) -> List<Char> {
+  claim result == expanded(line.chars.remaining())
   claim ink(result) == visible(line.chars.remaining())
   claim every char in result { char == ' ' or line.chars.remaining().has(char) }
 
   var chars = List<Char>(), column = 0
+  spec var done: [Char] = []
   for char in line.chars {
+    invariant done + _rest.chars.remaining() == line.chars.remaining()
+    invariant chars == expanded(done) and column == width(chars)
     invariant ink(chars) + visible(_rest.chars.remaining()) == visible(line.chars.remaining())
 
     if char == '\t' {
       spaces = tab_width - column % tab_width
+      proof spaces_add_width(chars, spaces)
       chars.grow_by(spaces, ' ')
       column += spaces
     } else {
       column += width_after(chars.last(), char)
       chars.push(char)
     }
+
+    spec done += [char]
   }
 
   chars
+}
+
+pub spec fn expanded(chars: [Char]) -> [Char] {
+  last = chars.last() else return []
+  before = expanded(chars[..chars.size - 1])
+  before + if last == '\t' { List.filled(8 - width(before) % 8, ' ') } else { [last] }
+}
+
+proof fn spaces_add_width(chars: [Char], count: Size) {
+  claim width(chars + List.filled(count, ' ')) == width(chars) + count
+  decreases count
+
+  if count > 0 {
+    spaces_add_width(chars, count - 1)
+    prove chars + List.filled(count, ' ') == chars + List.filled(count - 1, ' ') + [' ']
+  }
 }
 
 // Breaks the line at spaces, or inside a word that's wider than the page. The spaces at a break and
@@ -39,12 +62,21 @@ pub fn into_rows(line: [Char], columns: Columns) -> List<List<Char>> {
     every char in row { line.has(char) }
   }
 
+  // A line that fits is left whole.
+  claim if width(trimmed(line)) <= columns { result == [trimmed(line)] }
+  claim result.size > 0
   claim terminates
 
   var rows = List<List<Char>>(), start = 0
   while start < line.size {
     // The rows so far have all the text before `start`.
     invariant rows.flat_map(row => ink(row)) == ink(line[..start])
+    invariant if width(trimmed(line)) <= columns {
+      (start == 0 and rows.is_empty())
+        or (start == line.size
+          and rows == if trimmed(line).is_empty() { [] } else { [trimmed(line)] })
+    }
+
     decreases line.size - start
 
     end = start + break_position(line[start..], columns)
@@ -59,9 +91,16 @@ pub fn into_rows(line: [Char], columns: Columns) -> List<List<Char>> {
 
 // The columns that the line needs if it's to stay whole. The spaces at its end need none.
 pub fn columns_needed(line: [Char]) -> Size {
+  claim result == width(trimmed(line))
+
   kept = without_trailing_spaces(line)
   var used = 0
-  for at, char in kept { used += width_after(kept[..at].last(), char) }
+  for at, char in kept {
+    invariant used == width(kept[..at])
+
+    used += width_after(kept[..at].last(), char)
+  }
+
   used
 }
 
@@ -73,6 +112,8 @@ fn width_after(previous: Char?, char: Char) -> Int {
 }
 
 pub spec fn width(chars: [Char]) -> Int {
+  claim result >= 0
+
   last = chars.last() else return 0
   before = chars[..chars.size - 1]
   width(before) + width_after(before.last(), last)
@@ -86,6 +127,13 @@ proof fn prefix_is_no_wider(chars: [Char], end: Size) {
   if end < chars.size { prefix_is_no_wider(chars[..chars.size - 1], end) }
 }
 
+pub spec fn trimmed(chars: [Char]) -> [Char] {
+  claim result.size <= chars.size and result == chars[..result.size] and result.last() != ' '
+  claim every at in result.size..chars.size { chars[at] == ' ' }
+
+  if chars.last() == ' ' { trimmed(chars[..chars.size - 1]) } else { chars }
+}
+
 pub spec fn ink(chars: [Char]) -> [Char] { chars.filter(char => char != ' ') }
 
 pub spec fn visible(chars: [Char]) -> [Char] { chars.filter(char => char != ' ' and char != '\t') }
@@ -94,6 +142,7 @@ pub spec fn visible(chars: [Char]) -> [Char] { chars.filter(char => char != ' ' 
 fn break_position(chars: [Char], columns: Columns) -> Size {
   claim result <= chars.size and width(chars[..result]) <= columns
   claim result > 0 or chars.is_empty() or chars[0] == ' '
+  claim if width(trimmed(chars)) <= columns { result >= trimmed(chars).size }
 
   var used = 0, last_space: Size? = none
   for at, char in chars {
@@ -101,6 +150,7 @@ fn break_position(chars: [Char], columns: Columns) -> Size {
 
     if char == ' ' { last_space = at }
     used += width_after(chars[..at].last(), char)
+    proof if at < trimmed(chars).size { prefix_is_no_wider(trimmed(chars), at + 1) }
     if used > columns { return last_space else split_position(chars, at) }
   }
 
@@ -126,6 +176,7 @@ fn leading_spaces(chars: [Char]) -> Size {
 }
 
 pub fn without_trailing_spaces(chars: [Char]) -> [Char] {
+  claim result == trimmed(chars)
   claim ink(result) == ink(chars) and width(result) <= width(chars)
 
   last = chars.find_last_where(char => char != ' ') else -1
