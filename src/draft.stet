@@ -89,12 +89,8 @@ proof fn ends_another_line(text: [u8], line: [u8]) {
   require text.is_empty() or text.last() == '\n', not line.has('\n')
   claim (text + line + ['\n']).parts('\n') == lines_in(text) + [line, []]
 
-  parts_join(text + line, '\n', [])
-  parts_one(line, '\n')
   if not text.is_empty() {
     before = text[..text.size - 1]
-    parts_join(before, '\n', line)
     parts_join(before, '\n', [])
-    prove text == before + ['\n']
   }
 }

@@ -242,6 +242,11 @@ fn read_document(
     document.is_layout_of(result.1, lines_received(), document.page_size(result.0.settings))
   }
 
+  // This repeats part of the claim above, in the form that take_job's proof is quickest with.
+  claim if succeeds {
+    every page in result.1.pages { document.fits(page, document.page_size(result.0.settings)) }
+  }
+
   claim if succeeds {
     every choice in ticket.preferred {
       result.0.settings.meets(choice) != result.0.dropped.map(dropped => dropped.choice).has(choice)

@@ -207,6 +207,7 @@ fn grant(preferred: [Choice], candidates: [Settings]) -> List<Settings> {
 
   var best = copy candidates
   for at, choice in preferred {
+    // Some candidates are always left, and they all grant the same preferences so far.
     invariant best.size > 0 and every kept in best { candidates.has(kept) }
     invariant every kept in best {
       every other in candidates {
@@ -216,6 +217,7 @@ fn grant(preferred: [Choice], candidates: [Settings]) -> List<Settings> {
       }
     }
 
+    // None of those that were ruled out does better on them.
     invariant every kept in best {
       every other in candidates { not beats(other, kept, preferred[..at]) }
     }

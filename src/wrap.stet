@@ -47,10 +47,7 @@ proof fn spaces_add_width(chars: [Char], count: Size) {
   claim width(chars + List.filled(count, ' ')) == width(chars) + count
   decreases count
 
-  if count > 0 {
-    spaces_add_width(chars, count - 1)
-    prove chars + List.filled(count, ' ') == chars + List.filled(count - 1, ' ') + [' ']
-  }
+  if count > 0 { spaces_add_width(chars, count - 1) }
 }
 
 // Breaks the line at spaces, or inside a word that's wider than the page. The spaces at a break and
@@ -95,11 +92,7 @@ pub fn columns_needed(line: [Char]) -> Size {
 
   kept = without_trailing_spaces(line)
   var used = 0
-  for at, char in kept {
-    invariant used == width(kept[..at])
-
-    used += width_after(kept[..at].last(), char)
-  }
+  for at, char in kept { used += width_after(kept[..at].last(), char) }
 
   used
 }
@@ -180,6 +173,5 @@ pub fn without_trailing_spaces(chars: [Char]) -> [Char] {
   claim ink(result) == ink(chars) and width(result) <= width(chars)
 
   last = chars.find_last_where(char => char != ' ') else -1
-  proof prefix_is_no_wider(chars, last + 1)
   chars[..last + 1]
 }

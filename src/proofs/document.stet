@@ -67,8 +67,4 @@ proof fn parts_keep_ink(text: Str, parts: [Str]) {
 pub proof fn holds_one_more(before: Paginator, now: Paginator, lines: [List<u8>], line: [u8]) {
   require before.holds(lines), now.has_added(line, before), now.page_size == before.page_size
   claim now.holds(lines + [line])
-
-  prove (lines + [line])[..lines.size] == lines
-  prove greatest_width(lines + [line]) == max(greatest_width(lines), width_of_line(line))
-  prove are_rows_for(now.rows(), lines + [line], now.page_size.columns)
 }
