@@ -110,18 +110,27 @@ read. They end at the text that's handed to the connection.
   the document is then never read. The job that's printed meets every `REQUIRE` that was sent for it.
 - No line is skipped, and no command runs after one that was refused.
 - Every `PREFER` is granted or dropped. The dropped ones are exactly those that the settings don't
-  meet, and none could be granted without giving up one that was sent earlier.
+  meet, each has the reason that's described above, and none could be granted without giving up one
+  that was sent earlier. With `FIT`, that's among the settings of step 2.
+- With `FIT`, the settings are among those of step 2, and no others there that grant the same
+  preferences have a lower pitch, or are portrait at the same pitch where these are landscape.
+- With `FIT`, no line is wrapped: the rows are just the lines' pieces, with tabs expanded and trailing
+  spaces dropped, apart from blank ones beside a form feed. That holds without `FIT` too, if no line
+  is wider than the page.
+- A document is refused as too wide only with `FIT`, and only if no settings of step 1 could hold it.
 - The last `PAGES` and the last `COPIES` are the ones that count. The selected pages are exactly the
   document's pages that are in a range, once each and in order.
 - The pages have every character of the document but its spaces, tabs, form feeds and line endings,
   once and in order. Each row that comes from wrapping is on them once, in order.
 - No row is wider than its page, by the server's count of its columns, and no page has more rows than
-  fit. A page has as many columns and rows as fit inside the margins of the agreed paper, flat or
-  folded.
+  fit. A page has as many columns and rows as fit inside the margins of the agreed paper at the agreed
+  pitch, whether it's portrait, landscape or folded.
 - Someone who turns through a copy's sheets sees the selected pages in order, and then too few blanks
   to fill a sheet. The sheets are one-sided, two-sided or folded, as was agreed.
 - The quote's text gives the agreed settings, each dropped preference with its reason, and the job's
-  numbers of pages and sheets.
+  numbers of pages and sheets. It has a `WRAPPED` line exactly when a line is wider than the page, by
+  the server's count of its columns, and that gives how many are, the greatest width and the page's
+  columns.
 - A job is printed only after its quote was sent and a `CONFIRM` was then read, and at most once.
   A canceled job is never printed, and a confirmed one that ends without an error was printed.
 - Each copy is those sheets in order, and a sheet's layout has the number and all the rows of each
@@ -130,15 +139,16 @@ read. They end at the text that's handed to the connection.
 ## What's only tested
 
 - Parsing commands and ranges, and how an option is spelled in a reply.
-- The papers' sizes and the printers' abilities. The proofs take those tables as they are, so tests
-  compare every entry with the standard sizes and with the table above.
-- Which setting an option gets when nothing is asked for.
-- Where a line breaks and a page ends, which spaces and blank lines are kept, tab stops, and what a
-  form feed does.
-- How many columns a row takes, and that a character with several parts stays whole. Tests compare
+- The papers' sizes, the pitches' columns and rows, and the printers' abilities. The proofs take those
+  tables as they are, so tests compare every entry with the standard sizes and with this page.
+- Which setting an option gets when nothing is asked for, apart from `FIT`'s pitch and orientation.
+- Where a line breaks and a page ends, and that a form feed ends one. In a document with a line that's
+  too wide, which spaces and blank lines are kept.
+- How many columns a character takes, and that one with several parts stays whole. Tests compare
   both with Stet's `unicode` library, which the server also gets each part's width from.
 - Which documents are accepted. The proofs about text only cover those that are.
-- The list of printers, the errors' codes and text, and that an error closes the connection.
+- The list of printers, the errors' codes and text, including the numbers in `too_wide`, and that an
+  error closes the connection.
 - The limits, the timeouts, sending ahead, a full server and shutdown.
 
 src/model.tests is a slow, plain version of the server, written from this page and NOTES.md. Tests
