@@ -1,10 +1,12 @@
 # Notes
 
 ## Open questions
-- **Should a caller be able to go further ahead, now that a job can have more lines?** The 10 MiB used
-  to hold any one job. At pitch 20 a job can have 1.6 million lines, and with CR LF and doubled dots
-  that's up to 11.1 MiB as it's sent. The ticket keeps the limits, so it's still 10 MiB, which holds
-  any job of up to a million lines. 12 MiB would hold them all, but fewer connections would fit.
+- **What should happen to a heading that's too long for its row?** The ticket doesn't say. Cutting it
+  would break rule 6, so it takes more rows, as described below. Rules 7 and 9 are taken to be about
+  the document's lines, so a heading doesn't affect `FIT`'s choice or the `WRAPPED` warning.
+- **Should there be a limit on a job's options?** They can be repeated without end, so no amount of
+  room makes rule 12 true of every such job. The 12 MiB holds the longest document and 14 option lines
+  of the greatest length, or over 900 KiB of shorter ones. A limit would break rule 11, so there's none.
 
 ## Rules that must always hold
 1. If the printer can't do something that I require, my job stops before I send the document.
@@ -19,6 +21,10 @@
 8. A job is printed with exactly the settings that were quoted, and they meet everything that I
    required.
 9. The quote warns me exactly when one of my lines is wider than the page.
+10. With a heading, every page shows its own number and the document's number of pages, just as the
+    layout and the quote give them.
+11. A job without `HEADING` gets the same replies as it did before there were headings.
+12. Any one job that the limits allow can be sent ahead of replies that I haven't read.
 
 ## Other rules
 - The sheet layouts are written back to the caller, and nothing is saved.
@@ -29,12 +35,20 @@
   `bad_value`.
 - There's no quota for a caller or an address. One machine can hold every connection, and many huge
   jobs at once make a new caller wait.
-- A caller that's over 10 MiB ahead of its replies and doesn't read is cut off, even partway through
+- A caller that's over 12 MiB ahead of its replies and doesn't read is cut off, even partway through
   a job.
 - A line that's too wide only by its indent still counts as `WRAPPED`, though it loses the indent and
   takes one row. A line with form feeds counts once, however many of its pieces are too wide.
 - With `FIT`, bad text and the limits on bytes end the job as the document arrives. The pages are only
   counted once the settings are chosen, so a document that's too wide and too long is `too_wide`.
+- A heading that's wider than the page wraps as a line does. The number goes on its last row, if that
+  leaves a space before the last page's number. Otherwise it has the next row to itself, on every page.
+- A heading that leaves no row for the document ends the job with `too_large`, after `DATA`. It doesn't
+  count toward the document's 8 MiB.
+- If it takes the number of pages to tell whether the number fits beside a heading, then too many pages
+  end the job at the closing dot, as with `FIT`.
+- Only spaces are dropped around a heading, so a tab just after `HEADING` or at the end is `bad_text`.
+- The `out_of_order` message that lists a job's options leaves out `HEADING`, because of rule 11.
 - A later `PAGES` or `COPIES` replaces an earlier one. Repeating a requirement or a preference changes
   nothing, and a second preference for the same option is a fallback, reported as dropped if unused.
 - A line breaks at the last space that fits, and a word is split only if it's wider than the page.
@@ -52,6 +66,6 @@
   come at the end.
 - Staples and holes don't move the text, and there's no limit on how many sheets they go through.
 - A caller that reads its sheets at only a few KB a second looks as if it has stopped, and is cut off.
-- The server takes one connection for each 68 MiB of its memory, and tells further callers `busy`.
+- The server takes one connection for each 72 MiB of its memory, and tells further callers `busy`.
 - A job that isn't confirmed is forgotten when its connection ends. A shutdown gives a job that's
   printing a few seconds to finish, and then resets its connection.
