@@ -94,9 +94,9 @@ page of step 1, as in `ERROR too_wide line 2 needs 214 columns, and at most 213 
 `PAGES`, the limit on pages and the sheet count all go by the settings that were chosen.
 
 A caller that's silent for a minute is cut off, and so is one that leaves the replies unread for that
-long. It may send 10 MiB beyond a reply that it hasn't read, which is room for one more job of up
-to a million lines. A script with more than that has to read as it sends, or use a connection for
-each job.
+long. It may send 12 MiB beyond a reply that it hasn't read, which is room for one more job with any
+document and 900 KiB of options. A script with more than that has to read as it sends, or use a
+connection for each job.
 
 The error codes are `bad_command`, `bad_value`, `out_of_order`, `unsupported`, `conflict`,
 `bad_text`, `no_pages`, `too_large`, `too_wide`, `timeout`, `busy` and `shutting_down`.

@@ -556,6 +556,15 @@ test "a caller may send its next job before it reads the last one's sheets" with
   })
 }
 
+test "a caller may send 12 MiB beyond a reply that it hasn't read" with scenarios {
+  with_server(() => {
+    start_long_print("a")
+    ahead = "PRINTERS{" ".repeat(65_536 - 9)}\n".repeat(192)
+    expect ahead.size == 12 << 20
+    expect send("a", ahead).count("PRINTER desk ") == 192
+  })
+}
+
 test "a silent caller is told why it's cut off" with scenarios {
   with_server(() => {
     _ = send("a", "PRINTERS\n")

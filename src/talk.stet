@@ -15,9 +15,17 @@ import ./ticket { Agreement, Ticket }
 
 const max_line_size = 64 << 10
 
-// What a caller may send beyond a reply that it hasn't read. A job of up to a million lines fits,
-// even with CR LF and a doubled dot on each of them.
-const max_sent_ahead = 10 << 20
+// What a caller may send beyond a reply that it hasn't read. That's room for any one job.
+const max_sent_ahead = 12 << 20
+
+// Beyond the document's size, each line may be sent with a CR and a doubled dot. A page has a line
+// for each row at most, and one for a form feed. What's left over is for the job's commands.
+test "the longest job can be sent ahead, whatever its settings" {
+  for settings in each(Printer.all).abilities() {
+    most_lines = document.max_pages * (document.page_size(settings).rows + 1)
+    expect document.max_size + 2 * most_lines + 14 * (max_line_size + 2) + 1000 <= max_sent_ahead
+  }
+}
 
 pub const options: listener.Options = listener.Options {
   shutdown_timeout: 4s,

@@ -146,13 +146,22 @@ def check_job_sent_ahead(options, second):
     # The first job's sheet is the largest there can be, and the second job is the longest to send:
     # 10,000 pages and 8 MiB, with CR LF and a doubled dot on every line.
     first = ["REQUIRE sides=two", "COPIES 3", "DATA", *["\u0301" * 32_767] * 128]
-    assert sum(map(len, second)) == 8 << 20
+    assert sum(len(line) + (not line.startswith("..")) for line in second) == 8 << 20
     lines = []
     for job in [first, ["DATA", *second]]:
         lines += ["PRINTER press", *options, *job, ".", "CONFIRM"]
     replies = replies_to(lines)
     assert replies.count(b"\nSHEET ") == 3 + 10_000
     assert replies.endswith(b"\nOK printed sheets=10000\n")
+
+
+def check_most_lines_sent_ahead():
+    first = ["PRINTER office", "COPIES 5", "DATA", *["x" * 63] * 100_000, ".", "CONFIRM"]
+    options = ["REQUIRE paper=tabloid", "REQUIRE pitch=20"]
+    second = ["PRINTER press", *options, "DATA", *["..abc"] * 1_600_000, ".", "CONFIRM"]
+    replies = replies_to([*first, *second, "QUIT"])
+    assert b"\nOK printed sheets=7815\n" in replies
+    assert replies.endswith(b"\nOK printed sheets=10000\nOK bye\n")
 
 
 def check_longest_lines():
@@ -170,7 +179,7 @@ def check_full_server():
         stream.flush()
         return stream, stream.readline()
 
-    # Half of the memory is for connections, at 34 MiB each.
+    # Half of the memory is for connections, at 36 MiB each.
     waiting = [next_caller() for _ in range(3)]
     assert [reply for _, reply in waiting] == [b"OK\n"] * 3
     refused, reply = next_caller()
@@ -207,6 +216,12 @@ with running_server():
         ["FIT", "REQUIRE paper=letter", "REQUIRE pitch=20"],
         ["..xxxxxxx"] * 388_608 + ["..xxxxxx"] * 611_392,
     )
+    full_page = ["..xxx"] * 123 + ["..xxxx"] * 37
+    check_job_sent_ahead(
+        ["REQUIRE paper=tabloid", "REQUIRE pitch=20", *["PAGES 1-".ljust(65_536)] * 14],
+        [*full_page[:-1], "..xxx", "\f"] * 1392 + [*full_page, "\f"] * 8608,
+    )
+    check_most_lines_sent_ahead()
     check_longest_lines()
 
 with running_server(STET_MEMORY="256M"):
