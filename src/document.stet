@@ -321,6 +321,6 @@ fn printable_text(bytes: [u8]) -> Str fails Refusal {
 
 // The Unicode line and paragraph separators count too, since a caller that splits replies at them
 // would take the rest of the row for a line of the protocol.
-fn is_control(char: Char) -> Bool {
+pub fn is_control(char: Char) -> Bool {
   char is '\u{0}'..='\u{1f}' | '\u{7f}'..='\u{9f}' | '\u{2028}' | '\u{2029}'
 }
