@@ -51,6 +51,7 @@ without a line that was refused. Otherwise a connection can run one job after an
 | | `PAGES 1-3,7,10-` | Selects pages of the wrapped document. The default is all of them. |
 | | `COPIES n` | Asks for 1 to 999 collated copies. |
 | | `FIT` | Has the settings chosen so that no line is wrapped, as described below. |
+| | `HEADING text` | Starts each page with the text and the page's number, as described below. |
 | | `DATA` | Is followed by the document and a line with only `.`, and replies with the quote. Double the dot that starts any other line. |
 | | `CANCEL` | Ends the job. |
 | After the quote | `CONFIRM` or `CANCEL` | Sends the sheets, or doesn't, and ends the job. |
@@ -92,6 +93,13 @@ A preference that some settings of step 1 meet, and none of step 2, is dropped a
 step 2 leaves nothing, the reply to the closing dot names the first of the widest lines and the widest
 page of step 1, as in `ERROR too_wide line 2 needs 214 columns, and at most 213 fit`. Page numbers,
 `PAGES`, the limit on pages and the sheet count all go by the settings that were chosen.
+
+With `HEADING`, which also holds for that job alone, each page starts with the text at the left and a
+number such as `Page 3 of 12` that ends in the last column. An empty row follows, so the page holds
+two fewer of the document's rows. The numbers go by the whole document, and the blanks that fill out
+a sheet stay blank. The text is the rest of the line without the spaces around it, and can't have a
+tab, a form feed or anything that a document can't. A later heading replaces an earlier one. One
+that's too long for its row takes more rows, and is refused as `too_large` if it leaves none.
 
 A caller that's silent for a minute is cut off, and so is one that leaves the replies unread for that
 long. It may send 12 MiB beyond a reply that it hasn't read, which is room for one more job with any

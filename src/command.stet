@@ -1,4 +1,5 @@
 // Parses the lines that a caller sends.
+import ./heading { Heading }
 import ./job { Copies }
 import ./printer { Choice, Orientation, Paper, Pitch, Printer, Sides, Switch }
 import ./ranges { Range }
@@ -12,12 +13,18 @@ pub type Command =
   | pages(List<Range>)
   | copies(Copies)
   | fit
+  | heading(Heading)
   | document
   | confirm
   | cancel
   | quit
 
 pub fn parse(line: [u8]) -> Command fails Refusal {
+  // A heading's text is taken from the line as it was sent, with its case and its inner spaces.
+  if line.words().first() is some(name) and name.equals_no_case_ascii("heading") {
+    return :heading(parse_heading(line.trim_start()[name.size..]))
+  }
+
   text = line.utf8_lossy().lower_ascii()
   match text.words().list() {
     ["printers"] => :list_printers
@@ -37,6 +44,12 @@ pub fn parse(line: [u8]) -> Command fails Refusal {
     ["quit"] => :quit
     else => fail Refusal(:bad_command, "unknown command, or wrong number of arguments")
   }
+}
+
+fn parse_heading(rest: [u8]) -> Heading fails Refusal {
+  text = rest.trim_chars(" ")
+  if text.is_empty() { fail Refusal(:bad_command, "expected the heading's text") }
+  Heading(text)
 }
 
 fn parse_choice(word: Str) -> Choice? {
@@ -73,6 +86,11 @@ expect parse("COPIES 1000") fails Refusal { code: :bad_value, .. }
 expect parse("COPIES 0") fails Refusal { code: :bad_value, .. }
 expect parse("Fit") == :fit
 expect parse("FIT yes") fails Refusal { code: :bad_command, .. }
+expect parse(" Heading   Sales  Q4  ") == :heading(Heading("Sales  Q4"))
+expect parse("HEADINGS a") fails Refusal { code: :bad_command, .. }
+expect parse("HEADING\ta") fails Refusal { code: :bad_text, .. }
+expect parse("HEADING a\u{c}") fails Refusal { code: :bad_text, .. }
+expect parse(concat(["HEADING a", [0xff]])) fails Refusal { code: :bad_text, .. }
 expect parse("PRINTERS") == :list_printers
 expect parse("  Quit ") == :quit
 expect parse("") fails Refusal { code: :bad_command, .. }

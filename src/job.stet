@@ -1,5 +1,6 @@
 // A job that's ready to quote and to print.
 import ./document { Document, Overflow, Page }
+import ./heading { Heading }
 import ./ranges { PageNumber, Range }
 import ./refusal { Refusal }
 import ./sheets { Sheet }
@@ -12,6 +13,7 @@ pub type Copies = Int where 1 <= it <= max_copies
 pub type Job {
   pub readonly agreement: Agreement,
   pub readonly pages: List<Page>,  // the whole document
+  pub readonly heading: Heading?,  // goes above each page's rows
   pub readonly overflow: Overflow,
   pub readonly selected: List<PageNumber>,
   pub readonly sheets: List<Sheet>,  // of one copy
@@ -27,6 +29,7 @@ pub type Job {
 pub fn Job.new(
   take agreement: Agreement,
   take laid_out: Document,
+  take heading: Heading?,
   wanted: [Range],
   copies: Copies,
 ) -> Job fails Refusal {
@@ -34,6 +37,7 @@ pub fn Job.new(
   claim if succeeds {
     result.pages == (old laid_out).pages
       and result.overflow == (old laid_out).overflow
+      and result.heading == old heading
       and result.copies == copies
       and result.agreement == old agreement
       and result.selected == ranges.select(wanted, (old laid_out).pages.size)
@@ -46,7 +50,7 @@ pub fn Job.new(
   }
 
   arranged = sheets.arrange(selected, agreement.settings.sides)
-  Job { agreement, pages, overflow, selected, sheets: arranged, copies }
+  Job { agreement, pages, heading, overflow, selected, sheets: arranged, copies }
 }
 
 // The number of sheets in all the copies.

@@ -420,6 +420,105 @@ test "each two-sided copy starts on a new sheet" with scenarios {
   })
 }
 
+// Confirms a job on office, and returns its replies from the quote's count of pages to its last
+// sheet.
+fn pages_and_sheets(options: Str, body: Str) -> Text {
+  replies = send_until_closed("PRINTER office\n{options}DATA\n{body}.\nCONFIRM\nQUIT\n")
+  expect replies.starts_with("OK\n".repeat(options.count("\n") + 1) + go_ahead)
+  "PAGES " + (replies.cut_text("\nPAGES ").1 else replies).cut_text("OK printed").0
+}
+
+fn heading_rows(text: Str, gap: Size, label: Str) -> Text { "|{text}{" ".repeat(gap)}{label}\n|\n" }
+
+fn numbered_lines(prefix: Str, first: Size, last: Size) -> Text {
+  List.filled_by(last - first + 1, at => "{prefix}line {first + at}\n").join("")
+}
+
+test "a heading takes two of each page's rows" with scenarios {
+  with_server(() => {
+    expect pages_and_sheets("HEADING Sales Q4\n", numbered_lines("", 1, 64))
+      == "PAGES 2 OF 2\nOK quote sheets=2\n"
+        + "SHEET 1 COPY 1\nFRONT PAGE 1\n{heading_rows("Sales Q4", 68, "Page 1 of 2")}"
+        + numbered_lines("|", 1, 62)
+        + "SHEET 2 COPY 1\nFRONT PAGE 2\n{heading_rows("Sales Q4", 68, "Page 2 of 2")}"
+        + numbered_lines("|", 63, 64)
+    expect quote("office", "HEADING Sales Q4\n", numbered_lines("", 1, 62) + "\u{c}\n.\n") == """
+      SETTINGS paper=a4 sides=one staple=no punch=no orientation=portrait pitch=12
+      PAGES 1 OF 1
+      OK quote sheets=1
+
+      """
+  })
+}
+
+test "a booklet's pages have headings, and its blanks don't" with scenarios {
+  with_server(() => {
+    expect pages_and_sheets(
+      "REQUIRE sides=booklet\nHEADING Budget\n",
+      "Cover\u{c}Sales\u{c}Costs\n",
+    )
+      == "PAGES 3 OF 3\nOK quote sheets=1\nSHEET 1 COPY 1\nFRONT LEFT BLANK\n"
+        + "FRONT RIGHT PAGE 1\n{heading_rows("Budget", 41, "Page 1 of 3")}|Cover\n"
+        + "BACK LEFT PAGE 2\n{heading_rows("Budget", 41, "Page 2 of 3")}|Sales\n"
+        + "BACK RIGHT PAGE 3\n{heading_rows("Budget", 41, "Page 3 of 3")}|Costs\n"
+  })
+}
+
+test "a heading's numbers go by the whole document, in every copy" with scenarios {
+  with_server(() => {
+    ninth = "FRONT PAGE 9\n{heading_rows("Stock", 70, "Page 9 of 12")}|x\n"
+    tenth = "FRONT PAGE 10\n{heading_rows("Stock", 69, "Page 10 of 12")}|x\n"
+    expect pages_and_sheets("HEADING Stock\nPAGES 9-10\nCOPIES 2\n", "x\u{c}\n".repeat(12))
+      == "PAGES 2 OF 12\nOK quote sheets=4\n"
+        + "SHEET 1 COPY 1\n{ninth}SHEET 2 COPY 1\n{tenth}SHEET 3 COPY 2\n{ninth}SHEET 4 COPY 2\n{tenth}"
+  })
+}
+
+test "a heading goes on the page that FIT chose" with scenarios {
+  with_server(() => {
+    options = "HEADING Ledger\nFIT\n"
+    expect quote("office", options, wide_table()).contains(" orientation=landscape pitch=15\n")
+    var expected = "PAGES 6 OF 6\nOK quote sheets=6\n"
+    for page in 1..=6 {
+      expected.add("SHEET {page} COPY 1\nFRONT PAGE {page}\n")
+      expected.add(heading_rows("Ledger", 143, "Page {page} of 6"))
+      expected.add("|{xs(132)}\n".repeat(if page < 6 { 56 } else { 20 }))
+    }
+
+    expect pages_and_sheets(options, "{xs(132)}\n".repeat(300)) == expected
+  })
+}
+
+test "the last heading is on every page, even an empty one, of that job alone" with scenarios {
+  with_server(() => {
+    body = "DATA\n\u{c}x\n.\n"
+    _ = send("a", "PRINTER office\nHEADING Old\nheading   売上  May  \n{body}")
+    expect send("a", "CONFIRM\n")
+      == "SHEET 1 COPY 1\nFRONT PAGE 1\n{heading_rows("売上  May", 67, "Page 1 of 2")}"
+        + "SHEET 2 COPY 1\nFRONT PAGE 2\n{heading_rows("売上  May", 67, "Page 2 of 2")}|x\n"
+        + "OK printed sheets=2\n"
+    _ = send("a", "PRINTER office\n{body}")
+    expect send("a", "CONFIRM\n")
+      == "SHEET 1 COPY 1\nFRONT PAGE 1\nSHEET 2 COPY 1\nFRONT PAGE 2\n|x\nOK printed sheets=2\n"
+  })
+}
+
+test "a heading that's empty, isn't text or is out of place is refused at once" with scenarios {
+  with_server(() => {
+    for line in ["HEADING", "HEADING   "] {
+      expect send_until_closed("PRINTER office\n{line}\n")
+        == "OK\nERROR bad_command expected the heading's text\n"
+    }
+
+    expect send_until_closed("PRINTER office\nHEADING a\tb\n")
+      == "OK\nERROR bad_text the heading has the control character 0x09\n"
+    expect send_until_closed("HEADING Sales\n")
+      == "ERROR out_of_order expected PRINTERS, PRINTER or QUIT\n"
+    expect send_until_closed("PRINTER office\nDATA\na\n.\nHEADING Sales\n")
+      .ends_with("OK quote sheets=1\nERROR out_of_order expected CONFIRM or CANCEL\n")
+  })
+}
+
 test "a document's lines are never taken for the protocol's" with scenarios {
   with_server(() => {
     expect printed("a", "", "..\r\n...a\n.5\n\nCONFIRM\nOK\nGET / HTTP/1.1\n.\r\n")

@@ -1,5 +1,5 @@
 // The text of the replies. The last line of a reply, and no other, starts with OK or ERROR.
-import ./document { Overflow, Page }
+import ./document { Overflow }
 import ./job { Job }
 import ./printer { Choice, Printer, Settings }
 import ./refusal { Refusal }
@@ -77,21 +77,21 @@ spec fn wrapped_line(job: Job) -> [u8] {
 }
 
 // `number` counts the sheets of the whole job, from 1.
-pub fn layout(number: Int, copy_number: Int, sheet: Sheet, pages: [Page]) -> Text {
-  claim result.bytes == "SHEET {number} COPY {copy_number}\n".bytes + sheet_lines(sheet, pages)
+pub fn layout(number: Int, copy_number: Int, sheet: Sheet, job: Job) -> Text {
+  claim result.bytes == "SHEET {number} COPY {copy_number}\n".bytes + sheet_lines(sheet, job)
 
   var text = "SHEET {number} COPY {copy_number}\n"
   match sheet {
-    :one_sided(front) => add_slot(edit text, "FRONT", front, pages)
+    :one_sided(front) => add_slot(edit text, "FRONT", front, job)
     :two_sided(front, back) => {
-      add_slot(edit text, "FRONT", front, pages)
-      add_slot(edit text, "BACK", back, pages)
+      add_slot(edit text, "FRONT", front, job)
+      add_slot(edit text, "BACK", back, job)
     }
     :folded(front, back) => {
-      add_slot(edit text, "FRONT LEFT", front.left, pages)
-      add_slot(edit text, "FRONT RIGHT", front.right, pages)
-      add_slot(edit text, "BACK LEFT", back.left, pages)
-      add_slot(edit text, "BACK RIGHT", back.right, pages)
+      add_slot(edit text, "FRONT LEFT", front.left, job)
+      add_slot(edit text, "FRONT RIGHT", front.right, job)
+      add_slot(edit text, "BACK LEFT", back.left, job)
+      add_slot(edit text, "BACK RIGHT", back.right, job)
     }
   }
 
@@ -99,31 +99,38 @@ pub fn layout(number: Int, copy_number: Int, sheet: Sheet, pages: [Page]) -> Tex
 }
 
 // Each row starts with a bar, so that a document's text can't pass for a line of the protocol.
-fn add_slot(edit text: Text, place: Str, slot: Slot, pages: [Page]) {
-  claim text.bytes == (old text).bytes + slot_lines(place, slot, pages)
+fn add_slot(edit text: Text, place: Str, slot: Slot, job: Job) {
+  claim text.bytes == (old text).bytes + slot_lines(place, slot, job)
 
   :page(number) = slot else return text.add("{place} BLANK\n")
   text.add("{place} PAGE {number}\n")
-  for row in pages[number - 1].split_inclusive('\n') {
+  if job.heading is some(heading) {
+    columns = document.page_size(job.agreement.settings).columns
+    for row in heading.rows(columns, number, job.pages.size) {
+      text.add("|{Text.from_chars(row)}\n")
+    }
+  }
+
+  for row in job.pages[number - 1].split_inclusive('\n') {
     text.push('|')
     text.add(row)
   }
 }
 
-spec fn sheet_lines(sheet: Sheet, pages: [Page]) -> [u8] {
+spec fn sheet_lines(sheet: Sheet, job: Job) -> [u8] {
   match sheet {
-    :one_sided(front) => slot_lines("FRONT", front, pages)
-    :two_sided(front, back) => slot_lines("FRONT", front, pages) + slot_lines("BACK", back, pages)
-    :folded(front, back) => slot_lines("FRONT LEFT", front.left, pages)
-      + slot_lines("FRONT RIGHT", front.right, pages)
-      + slot_lines("BACK LEFT", back.left, pages)
-      + slot_lines("BACK RIGHT", back.right, pages)
+    :one_sided(front) => slot_lines("FRONT", front, job)
+    :two_sided(front, back) => slot_lines("FRONT", front, job) + slot_lines("BACK", back, job)
+    :folded(front, back) => slot_lines("FRONT LEFT", front.left, job)
+      + slot_lines("FRONT RIGHT", front.right, job)
+      + slot_lines("BACK LEFT", back.left, job)
+      + slot_lines("BACK RIGHT", back.right, job)
   }
 }
 
 // A page's number is followed by all of that page's rows.
-spec fn slot_lines(place: Str, slot: Slot, pages: [Page]) -> [u8] {
+spec fn slot_lines(place: Str, slot: Slot, job: Job) -> [u8] {
   :page(number) = slot else return "{place} BLANK\n".bytes
-  page = pages.get(number - 1) else return []
+  page = job.pages.get(number - 1) else return []
   "{place} PAGE {number}\n".bytes + page.split_inclusive('\n').flat_map(row => "|{row}".bytes)
 }

@@ -3,8 +3,9 @@ import net
 import tasks
 import server/listener
 import ./command { Command }
-import ./document { Document, Page, PageSize, Paginator }
+import ./document { Document, PageSize, Paginator }
 import ./draft { Draft }
+import ./heading { Heading, room_under }
 import ./job { Copies, Job }
 import ./printer { Choice, Printer, Settings }
 import ./ranges { Range }
@@ -68,7 +69,7 @@ fn converse(edit connection: listener.Connection) {
 }
 
 fn take_job(edit connection: listener.Connection, printer: Printer) {
-  claim before read_document(_, _, _) { Ticket.add_requirement never failed }
+  claim before read_document(_, _, _, _) { Ticket.add_requirement never failed }
 
   // The printer can do the job, which meets every REQUIRE that the caller sent.
   claim before reply.quote(quoted) { printer.supports(quoted.agreement.settings) }
@@ -140,13 +141,13 @@ fn take_job(edit connection: listener.Connection, printer: Printer) {
     after listener.Connection.send_while_reading returned _ { read_command called }
   }
 
-  Order { ticket, wanted, copies, must_fit } =
+  Order { ticket, wanted, copies, must_fit, heading } =
     read_order(edit connection, printer) else return send(edit connection, "OK canceled\n")
 
   send(edit connection, "OK send the document, and then a line with only a dot\n")
-  (agreement, laid_out) = read_document(edit connection, ticket, must_fit)
+  (agreement, laid_out) = read_document(edit connection, ticket, must_fit, heading)
 
-  quoted = Job(agreement, laid_out, wanted, copies)
+  quoted = Job(agreement, laid_out, heading, wanted, copies)
   send(edit connection, reply.quote(quoted))
   match read_command(edit connection) {
     :confirm => print(edit connection, quoted)
@@ -160,6 +161,7 @@ data Order {
   wanted: List<Range> = [ranges.every_page],
   copies: Copies = 1,
   must_fit: Bool = false,
+  heading: Heading? = none,
 }
 
 // Reads a job's options, up to DATA. Returns none if the caller cancels.
@@ -189,8 +191,10 @@ fn read_order(edit connection: listener.Connection, printer: Printer) -> Order? 
       :pages(wanted) => order.wanted = wanted
       :copies(copies) => order.copies = copies
       :fit => order.must_fit = true
+      :heading(heading) => order.heading = heading
       :document => return order
       :cancel => return none
+      // This leaves out HEADING, so that a job without one gets the reply that it always has.
       else =>
         fail Refusal(:out_of_order, "expected REQUIRE, PREFER, PAGES, COPIES, FIT, DATA or CANCEL")
     }
@@ -243,6 +247,7 @@ fn read_document(
   edit connection: listener.Connection,
   ticket: Ticket,
   must_fit: Bool,
+  heading: Heading?,
 ) -> (Agreement, Document) {
   claim if succeeds { has_whole_document() }
   claim if succeeds { document.all_rows(result.1.pages) == document.rows_wrapped() }
@@ -285,10 +290,12 @@ fn read_document(
   if must_fit {
     held = read_draft(edit connection)
     agreement = ticket.fit(held.widest)
-    (agreement, held.lay_out(document.page_size(agreement.settings)))
+    room = room_under(heading, document.page_size(agreement.settings), document.max_pages)
+    (agreement, held.lay_out(room))
   } else {
     agreement = ticket.negotiate()
-    (agreement, read_pages(edit connection, document.page_size(agreement.settings)))
+    room = room_under(heading, document.page_size(agreement.settings), document.max_pages)
+    (agreement, read_pages(edit connection, room))
   }
 }
 
@@ -360,11 +367,11 @@ fn print(edit connection: listener.Connection, confirmed: Job) {
     send_sheet.calls.size == confirmed.sheet_count() and send_sheet never failed
   }
 
-  claim before send_sheet(_, number, copy_number, sheet, pages) {
+  claim before send_sheet(_, number, copy_number, sheet, job) {
     number == send_sheet.calls.size + 1
       and 1 <= copy_number <= confirmed.copies
       and confirmed.sheets.get(number - 1 - (copy_number - 1) * confirmed.sheets.size) == sheet
-      and pages == confirmed.pages
+      and job == confirmed
   }
 
   // Nothing else is sent but the closing line, which counts the sheets that really went.
@@ -381,7 +388,7 @@ fn print(edit connection: listener.Connection, confirmed: Job) {
       at + 1,
       at / per_copy + 1,
       confirmed.sheets[at % per_copy],
-      confirmed.pages,
+      confirmed,
     )
   }
 
@@ -393,7 +400,7 @@ fn send_sheet(
   number: Int,
   copy_number: Int,
   sheet: Sheet,
-  pages: [Page],
+  job: Job,
 ) {
   // This sheet's layout is sent once, and nothing else is.
   claim if succeeds {
@@ -402,12 +409,12 @@ fn send_sheet(
   }
 
   claim before listener.Connection.send_while_reading(_, bytes) {
-    last reply.layout(number, copy_number, sheet, pages) returned text and bytes == text.bytes
+    last reply.layout(number, copy_number, sheet, job) returned text and bytes == text.bytes
   }
 
   // Sending never waits for a caller that reads quickly, so the others need to be given a turn.
   if not tasks.yield_now() { fail listener.EndReason.aborted }
-  send(edit connection, reply.layout(number, copy_number, sheet, pages))
+  send(edit connection, reply.layout(number, copy_number, sheet, job))
 }
 
 fn read_command(edit connection: listener.Connection) -> Command {
