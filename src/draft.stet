@@ -1,6 +1,7 @@
-// Holds a document whose settings can't be chosen until all of it has arrived.
+// Holds a document that can't be laid out until all of it has arrived.
 import tasks
 import ./document { Document, PageSize, Paginator, WidestLine }
+import ./heading { Heading, height, room_under }
 import ./refusal { Refusal }
 import ./wrap
 
@@ -57,6 +58,18 @@ pub fn Draft.add_line(edit self, bytes: [u8]) fails Refusal {
   proof ends_another_line(@text, bytes)
   @text.extend(bytes)
   @text.push('\n')
+}
+
+// A long heading can need one more row once the pages are counted, if their number has more digits.
+// That only makes more pages, so the heading goes on needing it.
+pub fn Draft.lay_out_under(self, heading: Heading?, size: PageSize) -> Document fails Refusal {
+  laid_out = @lay_out(room_under(heading, size, 1))
+  if height(heading, size.columns, laid_out.pages.size) <= height(heading, size.columns, 1) {
+    return laid_out
+  }
+
+  drop(laid_out)
+  @lay_out(room_under(heading, size, document.max_pages))
 }
 
 pub fn Draft.lay_out(self, page_size: PageSize) -> Document fails Refusal {

@@ -503,6 +503,54 @@ test "the last heading is on every page, even an empty one, of that job alone" w
   })
 }
 
+test "a long heading keeps to one row for as long as the number fits beside it" with scenarios {
+  options = each("", "FIT\n") + "HEADING {xs(75)}\nPAGES 1\n"
+  with_server(() => {
+    first = "OK quote sheets=1\nSHEET 1 COPY 1\nFRONT PAGE 1\n"
+    expect pages_and_sheets(options, "a\n".repeat(9 * 62))
+      == "PAGES 1 OF 9\n{first}{heading_rows(xs(75), 1, "Page 1 of 9")}{"|a\n".repeat(62)}"
+
+    // These would be ten pages, but the row for the longer number makes them eleven.
+    expect pages_and_sheets(options, "a\n".repeat(10 * 62))
+      == "PAGES 1 OF 11\n{first}|{xs(75)}\n{heading_rows("", 75, "Page 1 of 11")}{"|a\n".repeat(61)}"
+  })
+}
+
+test "a heading that's wider than the page is wrapped, and changes no setting" with scenarios {
+  options = each("", "FIT\n") + "HEADING {xs(80)} {xs(20)}\n"
+  with_server(() => {
+    expect quote("office", options, "a\n".repeat(62) + ".\n") == """
+      SETTINGS paper=a4 sides=one staple=no punch=no orientation=portrait pitch=12
+      PAGES 2 OF 2
+      OK quote sheets=2
+
+      """
+    expect pages_and_sheets(options, "a\n".repeat(62))
+      .ends_with("FRONT PAGE 2\n|{xs(80)}\n{heading_rows(xs(20), 56, "Page 2 of 2")}|a\n")
+  })
+}
+
+test "a heading may take all but one of a page's rows" with scenarios {
+  options = each("", "FIT\n") + "HEADING {xs(61 * 87 + 75)}"
+  with_server(() => {
+    no_room = "ERROR too_large the heading leaves no room on the page\n"
+    expect quote("office", "{options}\n", "a\n".repeat(9) + ".\n").contains("PAGES 9 OF 9\n")
+    expect quote("office", "{options}\n", "a\n".repeat(10) + ".\n") == no_room
+    expect quote("office", "{options}x\n", "a\n.\n") == no_room
+  })
+}
+
+test "too many pages end a job at once, unless the heading's height depends on them"
+    with scenarios {
+  with_server(() => {
+    feeds = "\u{c}".repeat(10_001) + "\n"
+    too_large = "ERROR too_large the document is over 10000 pages\n"
+    expect send_until_closed("PRINTER desk\nHEADING {xs(67)}\nDATA\n{feeds}")
+      == "OK\nOK\n" + go_ahead + too_large
+    expect quote("desk", "HEADING {xs(68)}\n", "{feeds}.\n") == too_large
+  })
+}
+
 test "a heading that's empty, isn't text or is out of place is refused at once" with scenarios {
   with_server(() => {
     for line in ["HEADING", "HEADING   "] {

@@ -5,7 +5,7 @@ import server/listener
 import ./command { Command }
 import ./document { Document, PageSize, Paginator }
 import ./draft { Draft }
-import ./heading { Heading, room_under }
+import ./heading { Heading, height, room_under }
 import ./job { Copies, Job }
 import ./printer { Choice, Printer, Settings }
 import ./ranges { Range }
@@ -241,8 +241,9 @@ spec fn last_copies(commands: [Command]) -> Int {
   if last is :copies(copies) { copies } else { last_copies(commands[..commands.size - 1]) }
 }
 
-// Settles the job's settings, and lays its document out for them. Only FIT has to wait for the
-// whole document, so without it a job is refused as soon as it has too many pages.
+// Settles the job's settings, and lays its document out for them. FIT has to wait for the whole
+// document, and so does a heading whose height depends on the number of pages. Any other job is
+// refused as soon as it has too many pages.
 fn read_document(
   edit connection: listener.Connection,
   ticket: Ticket,
@@ -290,12 +291,16 @@ fn read_document(
   if must_fit {
     held = read_draft(edit connection)
     agreement = ticket.fit(held.widest)
-    room = room_under(heading, document.page_size(agreement.settings), document.max_pages)
-    (agreement, held.lay_out(room))
-  } else {
-    agreement = ticket.negotiate()
-    room = room_under(heading, document.page_size(agreement.settings), document.max_pages)
+    return (agreement, held.lay_out_under(heading, document.page_size(agreement.settings)))
+  }
+
+  agreement = ticket.negotiate()
+  size = document.page_size(agreement.settings)
+  room = room_under(heading, size, 1)
+  if height(heading, size.columns, document.max_pages) == height(heading, size.columns, 1) {
     (agreement, read_pages(edit connection, room))
+  } else {
+    (agreement, read_draft(edit connection).lay_out_under(heading, size))
   }
 }
 
