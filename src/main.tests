@@ -651,6 +651,22 @@ test "a job with FIT gets the model's replies" (
   })
 }
 
+test "a heading near the page's width gets the model's replies, on either side of ten pages"
+    with scenarios {
+  fit: List<model.Request> = each([], [:fit])
+  with_server(() => {
+    for columns in 36..=62 {
+      for line_count in [9 * 40, 9 * 40 + 1, 9 * 41, 9 * 41 + 1] {
+        expect_models_replies(
+          :office,
+          fit + [:required(:booklet), :heading(columns), :pages(:single(1), :onward(9))],
+          "a\n".repeat(line_count),
+        )
+      }
+    }
+  })
+}
+
 test "with FIT, every pair of choices gets the model's replies" with scenarios {
   (printer, width) = (each(model.Printer.all), each(88, 132, 214))
   with_server(() => {

@@ -115,7 +115,19 @@ pub type Value =
 pub type Few = Int where 1 <= it <= 3
 pub type PageNumber = Int where 1 <= it <= 9
 pub type Span = single(PageNumber) | between(PageNumber, PageNumber) | onward(PageNumber)
-pub type Request = required(Value) | preferred(Value) | pages(Span, Span) | copies(Few) | fit
+pub type HeadingWidth = Int where 1 <= it <= 200
+
+pub type Request =
+  | required(Value)
+  | preferred(Value)
+  | pages(Span, Span)
+  | copies(Few)
+  | fit
+  | heading(HeadingWidth)
+
+fn heading_text(columns: HeadingWidth) -> Text {
+  "Q4  日 ".repeat((columns - 1) / 7) + "x".repeat((columns - 1) % 7 + 1)
+}
 
 table option_of(value: Value) -> Str {
   :a4 or :a5 or :a3 or :letter or :legal or :tabloid => "paper"
@@ -160,6 +172,7 @@ pub fn script(printer: Printer, requests: [Request], text: Str) -> Text {
     :pages(a, b) => "PAGES {span_text(a)},{span_text(b)}\n"
     :copies(count) => "COPIES {count}\n"
     :fit => "FIT\n"
+    :heading(columns) => "HEADING  {heading_text(columns)} \n"
   })
 
   body = "DATA\n{text}".replace("\n.", "\n..")
@@ -236,6 +249,31 @@ fn page_size(settings: [Value]) -> (Int, Int) {
   (across * columns / 2540 - columns, down * rows / 2540 - rows)
 }
 
+fn heading_rows(heading: Text?, columns: Int, page: Int, page_count: Int) -> List<Text> {
+  text = heading else return []
+  var rows = rows_of_line(text, columns), beside = ""
+  if width("{rows[rows.size - 1]} Page {page_count} of {page_count}") <= columns {
+    beside = rows.remove(rows.size - 1)
+  }
+
+  rows + [beside + "Page {page} of {page_count}".pad_start(columns - width(beside)), ""]
+}
+
+// Gives the heading one row after another, until it has enough.
+fn headed_pages(heading: Text?, text: Str, columns: Int, height: Int) -> List<List<Text>> {
+  for taken in 0..height {
+    pages = pages_of(text, columns, height - taken)
+    if heading_rows(heading, columns, 1, pages.size).size <= taken {
+      return List.filled_by(
+        pages.size,
+        at => heading_rows(heading, columns, at + 1, pages.size) + pages[at],
+      )
+    }
+  }
+
+  panic("no generated heading fills a page")
+}
+
 // Deals out the pages of one copy, and returns each sheet's text.
 fn dealt(sides: Value, pages: [Text]) -> List<Text> {
   per_sheet = match sides {
@@ -266,7 +304,7 @@ fn dealt(sides: Value, pages: [Text]) -> List<Text> {
 // All that the server replies to `script`, up to the code of any error.
 pub fn replies(printer: Printer, requests: [Request], text: Str) -> Text {
   var out = "OK\n", granted = List<Value>(), preferred = List<Value>()
-  var spans: List<Span> = [:onward(1)], copies = 1
+  var spans: List<Span> = [:onward(1)], copies = 1, heading: Text? = none
   for request in requests {
     match request {
       :required(value) => {
@@ -277,6 +315,7 @@ pub fn replies(printer: Printer, requests: [Request], text: Str) -> Text {
       :pages(a, b) => spans = [a, b]
       :copies(count) => copies = count
       :fit => {}
+      :heading(columns) => heading = heading_text(columns)
     }
 
     out.add("OK\n")
@@ -304,7 +343,7 @@ pub fn replies(printer: Printer, requests: [Request], text: Str) -> Text {
     plain => granted.first_where(value => option_of(value) == option_of(plain)) else plain
   )
   (columns, height) = page_size(settings)
-  pages = pages_of(text, columns, height)
+  pages = headed_pages(heading, text, columns, height)
   var selected = List<Text>()
   for at, rows in pages {
     if spans.any(span => covers(span, at + 1)) {

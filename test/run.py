@@ -75,11 +75,17 @@ def check_random_job(seed):
         for _ in range(rng.randint(1, 400))
     ]
     rows = [row for line in lines for row in textwrap.wrap(line, columns) or [""]]
+    heading = rng.choice([None, f"Report {seed}"])
+    height -= 2 if heading else 0
     pages = [rows[at : at + height] for at in range(0, len(rows), height)]
     wanted = rng.choices(range(1, len(pages) + 1), k=rng.randint(1, 20))
     count = rng.randint(1, 3)
 
     options = [f"REQUIRE sides={sides}", f"COPIES {count}", "PAGES " + ",".join(map(str, wanted))]
+    if heading:
+        options.append(f"HEADING {heading}")
+        for number, page in enumerate(pages, 1):
+            page[:0] = [heading + f"Page {number} of {len(pages)}".rjust(columns - len(heading)), ""]
     expected = [(number, pages[number - 1]) for number in sorted(set(wanted))]
     assert [read_through(sheets) for sheets in print_job(options, lines)] == [expected] * count, seed
 
@@ -140,6 +146,25 @@ def check_largest_fit():
     [sheets] = print_job(["FIT", "PREFER paper=tabloid", "PREFER orientation=portrait"], lines)
     assert len(sheets) == 10_000
     assert [row for _, rows in read_through(sheets) for row in rows] == lines
+
+
+def check_largest_headings():
+    job = ["PRINTER office", "HEADING Log", "DATA", *["x"] * 620_000]
+    replies = replies_to([*job, ".", "CONFIRM"])
+    assert b"\nPAGES 10000 OF 10000\n" in replies
+    assert b"\nFRONT PAGE 10000\n|Log" + b" " * 65 + b"Page 10000 of 10000\n|\n" in replies
+    assert replies_to([*job, "x", "."]).endswith(b"\nERROR too_large the document is over 10000 pages\n")
+
+    # The longest heading, over exactly 8 MiB. The number's fifth digit takes another row, so the
+    # document is laid out twice.
+    heading = "x" * 68 + "\u0301" * 32_730
+    assert len(f"HEADING {heading}".encode()) == 65_536
+    lines = ["x" * (837 if at < 8608 else 836) + "\f" for at in range(10_000)]
+    [sheets] = print_job([f"HEADING {heading}", "PAGES 1-100,10000"], lines)
+    assert read_through(sheets) == [
+        (page, [heading, f"Page {page} of 10000".rjust(87), "", *textwrap.wrap(lines[page - 1], 87)])
+        for page in [*range(1, 101), 10_000]
+    ]
 
 
 def check_job_sent_ahead(options, second):
@@ -210,6 +235,7 @@ with running_server():
         list(pool.map(check_random_fit, range(200)))
     check_largest_job()
     check_largest_fit()
+    check_largest_headings()
     check_page_limit_goes_by_chosen_settings()
     check_job_sent_ahead(["REQUIRE paper=tabloid"], ["..xxxxxxx"] * 708_608 + ["..xxxxxx"] * 251_392)
     check_job_sent_ahead(
