@@ -122,7 +122,8 @@ pub spec fn is_overflow_of(overflow: Overflow, lines: [List<u8>], columns: Int) 
 }
 
 pub spec fn is_layout_of(laid_out: Document, lines: [List<u8>], size: PageSize) -> Bool {
-  (every page in laid_out.pages { fits(page, size) })
+  laid_out.pages.size <= max_pages
+    and (every page in laid_out.pages { fits(page, size) })
     and are_rows_for(all_rows(laid_out.pages), lines, size.columns)
     and is_overflow_of(laid_out.overflow, lines, size.columns)
 }
@@ -150,7 +151,7 @@ pub type Paginator {
   open_rows: Size = 0,
   size: Size = 0,
 }
-  claim every page in @pages { fits(page, @page_size) }
+  claim @pages.size <= max_pages and every page in @pages { fits(page, @page_size) }
   claim fits(@open_page, @page_size) and @open_rows == rows_of(@open_page).size
 
 // All the rows so far, as a reader of the pages would find them.
@@ -237,7 +238,7 @@ pub fn Paginator.finish(take self) -> Document fails Refusal {
   }
 
   claim if succeeds {
-    every page in result.pages { fits(page, old @page_size) }
+    result.pages.size <= max_pages and every page in result.pages { fits(page, old @page_size) }
   }
 
   if @open_rows > 0 { @end_page() }

@@ -1,11 +1,16 @@
 // The rows that start each page of a job: the caller's text, the page's number and an empty row.
-import ./document { PageSize }
+part proofs/heading
+
+import ./document { Page, PageSize, chars_of }
 import ./refusal { Refusal }
 import ./wrap { Columns }
 
 pub type Heading { pub readonly text: List<Char> }
+  claim not @text.has('\n')
 
 pub fn Heading.new(bytes: [u8]) -> Heading fails Refusal {
+  claim if succeeds { bytes.utf8() is some(sent) and result.text == chars_of(sent) }
+
   text = (bytes.utf8() else fail Refusal(:bad_text, "the heading isn't UTF-8")).char_list()
   if text.first_where(char => document.is_control(char)) is some(char) {
     fail Refusal(:bad_text, "the heading has the control character 0x{Int(char).hex(2)}")
@@ -16,11 +21,52 @@ pub fn Heading.new(bytes: [u8]) -> Heading fails Refusal {
 
 // The rows at the top of one page.
 pub fn Heading.rows(self, columns: Columns, number: Size, page_count: Size) -> List<List<Char>> {
+  claim result.size == height(self, columns, page_count)
+  claim every row in result { wrap.width(row) <= columns and not row.has('\n') }
+
+  // The text is all there, and the number follows it, ending in the last column.
+  claim document.ink_of_rows(result) == wrap.ink(@text) + wrap.ink(label_of(number, page_count))
+  claim result.size >= 2 and result.last() == []
+  claim wrap.width(result[result.size - 2]) == columns
+    and ends_with(result[result.size - 2], label_of(number, page_count))
+
+  // A heading that can be one row is, with its spaces as they were.
+  claim if number <= page_count
+      and wrap.width(wrap.trimmed(@text)) + label_of(page_count, page_count).size < columns {
+    spaces = columns - wrap.width(wrap.trimmed(@text)) - label_of(number, page_count).size
+    spaces >= 1
+      and result
+        == [wrap.trimmed(@text) + List.filled(spaces, ' ') + label_of(number, page_count), []]
+  }
+
   var rows = @text_rows(columns, page_count)
+  spec wrapped = rows
   last = rows.remove(rows.size - 1)
+  prove wrapped == rows + [last]
+  prove document.ink_of_rows(rows) + wrap.ink(last) == wrap.ink(@text)
   label = page_label(number, page_count)
   gap = Size(columns - wrap.columns_needed(last) - label.size)
+  prove wrap.ink(List.filled(gap, ' ')) == []
+  prove wrap.ink(last + List.filled(gap, ' ') + label) == wrap.ink(last) + wrap.ink(label)
+  proof wrap.spaces_add_width(last, gap)
+  proof ascii_adds_width(last + List.filled(gap, ' '), label)
+  proof if number <= page_count { label_grows(number, page_count, page_count, page_count) }
   rows + [last + List.filled(gap, ' ') + label, []]
+}
+
+spec fn label_of(number: Size, page_count: Size) -> [Char] {
+  chars_of("Page {number} of {page_count}")
+}
+
+spec fn ends_with(row: [Char], end: [Char]) -> Bool {
+  end.size <= row.size and row[row.size - end.size..] == end
+}
+
+// Whether each of a document's pages stays inside the margins with the heading above it.
+pub spec fn fits_under(pages: [Page], heading: Heading?, size: PageSize) -> Bool {
+  every page in pages {
+    document.rows_of(page).size + height(heading, size.columns, pages.size) <= size.rows
+  }
 }
 
 // How many rows a heading takes, which is the same on each page of a document.
@@ -30,6 +76,12 @@ pub fn height(heading: Heading?, columns: Columns, page_count: Size) -> Size {
 
 // The part of a page that's left for the document's rows.
 pub fn room_under(heading: Heading?, size: PageSize, page_count: Size) -> PageSize fails Refusal {
+  claim fails == (height(heading, size.columns, page_count) >= size.rows)
+  claim if succeeds {
+    result.columns == size.columns
+      and result.rows + height(heading, size.columns, page_count) == size.rows
+  }
+
   rows = size.rows - height(heading, size.columns, page_count)
   if rows < 1 {
     fail Refusal(:too_large, "the heading leaves no room on the page")
@@ -40,6 +92,8 @@ pub fn room_under(heading: Heading?, size: PageSize, page_count: Size) -> PageSi
 
 // Wraps the text so that its last row, which may be empty, has room for any page's number.
 fn Heading.text_rows(self, columns: Columns, page_count: Size) -> List<List<Char>> {
+  claim document.ink_of_rows(result) == wrap.ink(@text)
+
   var rows = wrap.into_rows(@text, columns)
   longest_label = page_label(page_count, page_count)
   if wrap.columns_needed(rows[rows.size - 1]) + 1 + longest_label.size > columns { rows.push([]) }
@@ -47,5 +101,9 @@ fn Heading.text_rows(self, columns: Columns, page_count: Size) -> List<List<Char
 }
 
 fn page_label(number: Size, page_count: Size) -> List<Char> {
+  claim result == label_of(number, page_count)
+  claim every char in result { ' ' <= char <= '~' }
+
+  proof ascii_chars("Page {number} of {page_count}")
   "Page {number} of {page_count}".char_list()
 }

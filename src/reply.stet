@@ -104,17 +104,19 @@ fn add_slot(edit text: Text, place: Str, slot: Slot, job: Job) {
 
   :page(number) = slot else return text.add("{place} BLANK\n")
   text.add("{place} PAGE {number}\n")
-  if job.heading is some(heading) {
-    columns = document.page_size(job.agreement.settings).columns
-    for row in heading.rows(columns, number, job.pages.size) {
-      text.add("|{Text.from_chars(row)}\n")
-    }
-  }
-
+  add_heading(edit text, number, job)
   for row in job.pages[number - 1].split_inclusive('\n') {
     text.push('|')
     text.add(row)
   }
+}
+
+fn add_heading(edit text: Text, number: Size, job: Job) {
+  claim text.bytes == (old text).bytes + heading_lines(number, job)
+
+  heading = job.heading else return
+  columns = document.page_size(job.agreement.settings).columns
+  for row in heading.rows(columns, number, job.pages.size) { text.add("|{Text.from_chars(row)}\n") }
 }
 
 spec fn sheet_lines(sheet: Sheet, job: Job) -> [u8] {
@@ -128,9 +130,18 @@ spec fn sheet_lines(sheet: Sheet, job: Job) -> [u8] {
   }
 }
 
-// A page's number is followed by all of that page's rows.
+// A page's number is followed by its heading, if the job has one, and all of that page's rows.
 spec fn slot_lines(place: Str, slot: Slot, job: Job) -> [u8] {
   :page(number) = slot else return "{place} BLANK\n".bytes
   page = job.pages.get(number - 1) else return []
-  "{place} PAGE {number}\n".bytes + page.split_inclusive('\n').flat_map(row => "|{row}".bytes)
+  "{place} PAGE {number}\n".bytes
+    + heading_lines(number, job)
+    + page.split_inclusive('\n').flat_map(row => "|{row}".bytes)
+}
+
+// The heading has the same number as the layout, and the same count of pages as the quote.
+spec fn heading_lines(number: Size, job: Job) -> [u8] {
+  heading = job.heading else return []
+  columns = document.page_size(job.agreement.settings).columns
+  heading.rows(columns, number, job.pages.size).flat_map(row => "|{Text.from_chars(row)}\n".bytes)
 }

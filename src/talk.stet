@@ -5,7 +5,7 @@ import server/listener
 import ./command { Command }
 import ./document { Document, PageSize, Paginator }
 import ./draft { Draft }
-import ./heading { Heading, height, room_under }
+import ./heading { Heading, fits_under, height, height_grows, room_under }
 import ./job { Copies, Job }
 import ./printer { Choice, Printer, Settings }
 import ./ranges { Range }
@@ -94,7 +94,12 @@ fn take_job(edit connection: listener.Connection, printer: Printer) {
   claim before reply.quote(quoted) {
     any read_order returned some(order) {
       order.ticket.printer == printer
-        and read_document(ticket: order.ticket, must_fit: order.must_fit) returned _
+        and read_document(
+          ticket: order.ticket,
+          must_fit: order.must_fit,
+          heading: order.heading,
+        ) returned _
+        and quoted.heading == order.heading
         and quoted.selected == ranges.select(order.wanted, quoted.pages.size)
         and quoted.copies == order.copies
     }
@@ -105,6 +110,11 @@ fn take_job(edit connection: listener.Connection, printer: Printer) {
     every page in confirmed.pages {
       document.fits(page, document.page_size(confirmed.agreement.settings))
     }
+  }
+
+  // Nor does a heading push any off the bottom.
+  claim before print(_, confirmed) {
+    fits_under(confirmed.pages, confirmed.heading, document.page_size(confirmed.agreement.settings))
   }
 
   // The job's settings and pages are the ones that were settled for its document.
@@ -222,6 +232,7 @@ spec fn is_order_of(order: Order, commands: [Command]) -> Bool {
     and order.wanted == last_pages(commands)
     and order.copies == last_copies(commands)
     and order.must_fit == commands.has(:fit)
+    and order.heading == last_heading(commands)
 }
 
 // Each preference counts from where it's first sent.
@@ -241,6 +252,11 @@ spec fn last_copies(commands: [Command]) -> Int {
   if last is :copies(copies) { copies } else { last_copies(commands[..commands.size - 1]) }
 }
 
+spec fn last_heading(commands: [Command]) -> Heading? {
+  last = commands.last() else return none
+  if last is :heading(heading) { heading } else { last_heading(commands[..commands.size - 1]) }
+}
+
 // Settles the job's settings, and lays its document out for them. FIT has to wait for the whole
 // document, and so does a heading whose height depends on the number of pages. Any other job is
 // refused as soon as it has too many pages.
@@ -251,7 +267,16 @@ fn read_document(
   heading: Heading?,
 ) -> (Agreement, Document) {
   claim if succeeds { has_whole_document() }
-  claim if succeeds { document.all_rows(result.1.pages) == document.rows_wrapped() }
+  claim if succeeds {
+    fits_under(result.1.pages, heading, document.page_size(result.0.settings))
+  }
+
+  // The pages come from one of these, and each claims to keep every row that it wraps.
+  claim if succeeds {
+    (any read_pages returned made { made == result.1 })
+      or any Draft.lay_out returned made { made == result.1 }
+  }
+
   claim if succeeds {
     document.is_layout_of(result.1, lines_received(), document.page_size(result.0.settings))
   }
@@ -298,7 +323,9 @@ fn read_document(
   size = document.page_size(agreement.settings)
   room = room_under(heading, size, 1)
   if height(heading, size.columns, document.max_pages) == height(heading, size.columns, 1) {
-    (agreement, read_pages(edit connection, room))
+    laid_out = read_pages(edit connection, room)
+    proof height_grows(heading, size.columns, laid_out.pages.size, document.max_pages)
+    (agreement, laid_out)
   } else {
     (agreement, read_draft(edit connection).lay_out_under(heading, size))
   }

@@ -43,7 +43,7 @@ pub spec fn expanded(chars: [Char]) -> [Char] {
   before + if last == '\t' { List.filled(8 - width(before) % 8, ' ') } else { [last] }
 }
 
-proof fn spaces_add_width(chars: [Char], count: Size) {
+pub proof fn spaces_add_width(chars: [Char], count: Size) {
   claim width(chars + List.filled(count, ' ')) == width(chars) + count
   decreases count
 
@@ -58,6 +58,8 @@ pub fn into_rows(line: [Char], columns: Columns) -> List<List<Char>> {
   claim every row in result {
     every char in row { line.has(char) }
   }
+
+  claim every row in result { row.last() != ' ' }
 
   // A line that fits is left whole.
   claim if width(trimmed(line)) <= columns { result == [trimmed(line)] }
