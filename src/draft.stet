@@ -113,9 +113,4 @@ pub fn Draft.lay_out(self, page_size: PageSize) -> Document fails Refusal {
 proof fn ends_another_line(text: [u8], line: [u8]) {
   require text.is_empty() or text.last() == '\n', not line.has('\n')
   claim (text + line + ['\n']).parts('\n') == lines_in(text) + [line, []]
-
-  if not text.is_empty() {
-    before = text[..text.size - 1]
-    parts_join(before, '\n', [])
-  }
 }

@@ -104,6 +104,5 @@ fn page_label(number: Size, page_count: Size) -> List<Char> {
   claim result == label_of(number, page_count)
   claim every char in result { ' ' <= char <= '~' }
 
-  proof ascii_chars("Page {number} of {page_count}")
   "Page {number} of {page_count}".char_list()
 }

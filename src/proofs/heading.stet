@@ -14,8 +14,6 @@ proof fn label_grows(number: Size, page_count: Size, later: Size, more: Size) {
 
   digits_grow(number, later)
   digits_grow(page_count, more)
-  ascii_chars("Page {number} of {page_count}")
-  ascii_chars("Page {later} of {more}")
 }
 
 proof fn digits_grow(small: Size, large: Size) {
@@ -24,14 +22,6 @@ proof fn digits_grow(small: Size, large: Size) {
   decreases large
 
   if small >= 10 { digits_grow(small / 10, large / 10) }
-}
-
-proof fn ascii_chars(text: Str) {
-  require every byte in text.bytes { ' ' <= byte <= '~' }
-  claim chars_of(text).size == text.size and every char in chars_of(text) { ' ' <= char <= '~' }
-  decreases text.size
-
-  if not text.is_empty() { ascii_chars(text[1..]) }
 }
 
 proof fn ascii_adds_width(row: [Char], more: [Char]) {
