@@ -126,13 +126,18 @@ read. They end at the text that's handed to the connection.
   spaces dropped, apart from blank ones beside a form feed. That holds without `FIT` too, if no line
   is wider than the page.
 - A document is refused as too wide only with `FIT`, and only if no settings of step 1 could hold it.
-- The last `PAGES` and the last `COPIES` are the ones that count. The selected pages are exactly the
-  document's pages that are in a range, once each and in order.
+- The job's last `PAGES`, `COPIES` and `HEADING` are the ones that count. The selected pages are exactly
+  the document's pages that are in a range, once each and in order.
 - The pages have every character of the document but its spaces, tabs, form feeds and line endings,
   once and in order. Each row that comes from wrapping is on them once, in order.
 - No row is wider than its page, by the server's count of its columns, and no page has more rows than
   fit. A page has as many columns and rows as fit inside the margins of the agreed paper at the agreed
   pitch, whether it's portrait, landscape or folded.
+- With a heading, each page in a layout starts with all of its text but the spaces, and then the number
+  that the layout gives the page and the quote's count of the document's pages. That ends in the last
+  column, and an empty row follows. Text that fits beside the last page's number is on the same row,
+  with its spaces. The heading and the page's own rows fit inside the margins together.
+- A blank has no rows, and a job that sends no `HEADING` has only its document's rows.
 - Someone who turns through a copy's sheets sees the selected pages in order, and then too few blanks
   to fill a sheet. The sheets are one-sided, two-sided or folded, as was agreed.
 - The quote's text gives the agreed settings, each dropped preference with its reason, and the job's
@@ -154,10 +159,13 @@ read. They end at the text that's handed to the connection.
   too wide, which spaces and blank lines are kept.
 - How many columns a character takes, and that one with several parts stays whole. Tests compare
   both with Stet's `unicode` library, which the server also gets each part's width from.
-- Which documents are accepted. The proofs about text only cover those that are.
+- Where a long heading breaks, and that a heading costs a page no more rows than it has.
+- Which documents and headings are accepted. The proofs about text only cover those that are.
+- That a job without `HEADING` gets the same replies as before there were headings.
 - The list of printers, the errors' codes and text, including the numbers in `too_wide`, and that an
   error closes the connection.
-- The limits, the timeouts, sending ahead, a full server and shutdown.
+- The limits, the timeouts, a full server and shutdown.
+- Sending ahead. One test works out the longest job from the limits, and test/run.py sends it.
 
 src/model.tests is a slow, plain version of the server, written from this page and NOTES.md. Tests
 compare the server with it on generated documents and jobs, and on every pair of choices for each
@@ -165,4 +173,4 @@ printer. test/run.py also sends the built server many random jobs at once, folds
 compares it with its own wrapping and paging.
 
 Indexes and arithmetic that aren't proved are checked at run time, where a failure ends only that
-connection.
+connection. One such check, on every page with a heading, is that the number has room on its row.
