@@ -112,42 +112,53 @@ The error codes are `bad_command`, `bad_value`, `out_of_order`, `unsupported`, `
 ## What's proved
 
 The proofs start from the commands once they're parsed, and from the document's lines as they're
-read. They end at the text that's handed to the connection.
+read. They end at the text that's handed to the connection, so **they don't show that a reply
+arrives**. If the connection is reset, sheets that were sent can be lost with no `ERROR`, as REVIEWS.md
+shows. Every width below goes by the server's own count of columns.
+
+Settings:
 
 - A requirement is refused exactly when the printer can't meet it along with the earlier ones, and
   the document is then never read. The job that's printed meets every `REQUIRE` that was sent for it.
-- No line is skipped, and no command runs after one that was refused.
-- Every `PREFER` is granted or dropped. The dropped ones are exactly those that the settings don't
-  meet, each has the reason that's described above, and none could be granted without giving up one
-  that was sent earlier. With `FIT`, that's among the settings of step 2.
-- With `FIT`, the settings are among those of step 2, and no others there that grant the same
-  preferences have a lower pitch, or are portrait at the same pitch where these are landscape.
-- With `FIT`, no line is wrapped: the rows are just the lines' pieces, with tabs expanded and trailing
-  spaces dropped, apart from blank ones beside a form feed. That holds without `FIT` too, if no line
-  is wider than the page.
+- A preference is dropped exactly when the settings don't meet it, with the reason that's described
+  above. It couldn't have been granted without giving up a requirement or an earlier preference, or,
+  with `FIT`, going outside the settings of step 2.
+- `FIT` chooses among the settings of step 2. Of those that grant the same preferences, it takes the
+  lowest pitch, and then portrait before landscape.
 - A document is refused as too wide only with `FIT`, and only if no settings of step 1 could hold it.
-- The job's last `PAGES`, `COPIES` and `HEADING` are the ones that count. The selected pages are exactly
-  the document's pages that are in a range, once each and in order.
+
+Pages:
+
 - The pages have every character of the document but its spaces, tabs, form feeds and line endings,
-  once and in order. Each row that comes from wrapping is on them once, in order.
-- No row is wider than its page, by the server's count of its columns, and no page has more rows than
-  fit. A page has as many columns and rows as fit inside the margins of the agreed paper at the agreed
-  pitch, whether it's portrait, landscape or folded.
-- With a heading, each page in a layout starts with all of its text but the spaces, and then the number
-  that the layout gives the page and the quote's count of the document's pages. That ends in the last
-  column, and an empty row follows. Text that fits beside the last page's number is on the same row,
-  with its spaces. The heading and the page's own rows fit inside the margins together.
-- A blank has no rows, and a job that sends no `HEADING` has only its document's rows.
-- Someone who turns through a copy's sheets sees the selected pages in order, and then too few blanks
-  to fill a sheet. The sheets are one-sided, two-sided or folded, as was agreed.
-- The quote's text gives the agreed settings, each dropped preference with its reason, and the job's
-  numbers of pages and sheets. It has a `WRAPPED` line exactly when a line is wider than the page, by
-  the server's count of its columns, and that gives how many are, the greatest width and the page's
-  columns.
+  once and in order.
+- With `FIT`, or if no line is wider than the page, nothing is wrapped. Each line is one row, with tabs
+  expanded and trailing spaces dropped. A line with form feeds has a row for each piece that isn't blank.
+- A page has room for as many columns and rows as fit inside the margins, for the agreed paper, pitch,
+  orientation and fold. Its text stays inside that room, heading and all.
+- With `HEADING`, each page starts with all of the heading's text, apart from spaces. Then come the
+  page's number as in the layout, the document's number of pages as in the quote, and an empty row.
+  The numbers end in the last column. That they have room on their row is checked on every page.
+- A heading that fits beside the last page's number shares the number's row, and keeps its spaces.
+- The blanks that fill out a sheet have no rows, and a job without `HEADING` has only its document's.
+
+Sheets:
+
+- The selected pages are exactly the document's pages that are in a range, once each and in order.
+- Someone who turns through any copy sees the selected pages in order, and then too few blanks to fill
+  a sheet. The sheets are one-sided, two-sided or folded, as was agreed.
+- A sheet's layout has the number and all the rows of each page on it.
+
+Commands and replies:
+
+- No line is skipped, and no command runs after one that was refused. A job's last `PAGES`, `COPIES`
+  and `HEADING` are the ones that count.
+- The quote gives the agreed settings, each dropped preference with its reason, and the job's numbers
+  of pages and sheets. It has a `WRAPPED` line exactly when a line is wider than the page, and that
+  gives how many are, the greatest width and the page's columns.
 - A job is printed only after its quote was sent and a `CONFIRM` was then read, and at most once.
-  A canceled job is never printed, and a confirmed one that ends without an error was printed.
-- Each copy is those sheets in order, and a sheet's layout has the number and all the rows of each
-  page on it. A job that finishes has sent exactly the quoted number of sheets, and says so.
+  A canceled job is never printed.
+- Once a job is confirmed, the server sends exactly the quoted number of sheets, and then `OK printed`
+  with that number, unless the connection ends first.
 
 ## What's only tested
 
@@ -159,7 +170,8 @@ read. They end at the text that's handed to the connection.
   too wide, which spaces and blank lines are kept.
 - How many columns a character takes, and that one with several parts stays whole. Tests compare
   both with Stet's `unicode` library, which the server also gets each part's width from.
-- Where a long heading breaks, and that a heading costs a page no more rows than it has.
+- Where a long heading breaks and which of its spaces are kept, and that a heading costs a page no
+  more rows than it has.
 - Which documents and headings are accepted. The proofs about text only cover those that are.
 - That a job without `HEADING` gets the same replies as before there were headings.
 - The list of printers, the errors' codes and text, including the numbers in `too_wide`, and that an
@@ -173,4 +185,4 @@ printer. test/run.py also sends the built server many random jobs at once, folds
 compares it with its own wrapping and paging.
 
 Indexes and arithmetic that aren't proved are checked at run time, where a failure ends only that
-connection. One such check, on every page with a heading, is that the number has room on its row.
+connection.
