@@ -72,3 +72,46 @@ the job, and 10,000 sheets were stapled.
   such jobs at once, to servers with 128 MB to 1 GB. One connection ran 20,000 jobs.
 - Slow senders and readers, each timeout, bad jobs after good ones, a full server, and a shutdown while
   busy followed by a restart.
+
+## 2027-01-06, a second review, of 0a50c7d
+
+No new bug. The one above is still there: its script printed `29 False False` again.
+
+### For the owner to decide
+
+README.md or NOTES.md allows each of these, or leaves it open.
+
+- **Should `FIT` keep a report's own pages whole?** Ten pages of 60 lines of 132 columns, each ended by
+  a form feed, get landscape at pitch 15, which has 58 rows. So they take 20 sheets, as quoted, and every
+  other one has just two lines. With `PREFER orientation=portrait` they take 10.
+- **Should `FIT` choose settings that get the job refused?** 600,000 lines of `x` and one of 100 `x` are
+  quoted 9,376 pages. With `FIT` they're `too_large`, though portrait at pitch 15 would hold them.
+- **Should a caller time out while it's still reading its sheets?** One read a job of 10,000 sheets
+  quickly, and then one of 1,000 at eight sheets (33 KB) a second. It got them all, but its next job got
+  `ERROR timeout`. Without the quick job first, the next job printed.
+- **Should a server with under 72 MiB refuse to start?** With `STET_MEMORY=32M` it still takes a caller.
+  125,000 lines of 66 `x` with `FIT` then got a reset before the quote, with no `ERROR`, in three runs of
+  three. With 48 MB they printed.
+- **Is an ideographic space (U+3000) a space?** It isn't dropped from a line's end. So `ab` padded with
+  50 of them is `WRAPPED` and gains a row that looks empty, and with 110 `FIT` refuses it as `too_wide`.
+
+Two more gaps behave as NOTES.md says. A caller that read 2 KB a second was reset in sheet 46 of 300.
+One at 4 KB a second was reset too, after a quick start, and none was at 8 KB or more. Behind 300 jobs
+of 8 MiB, a job of one line waited 28 seconds.
+
+### What I tried
+
+- About 50 callers that read at 2 to 64 KB a second for up to five minutes, with `QUIT` sent ahead,
+  with their sending side closed, or with another job to follow.
+- 380,000 small jobs sent ahead of a large one's replies, a job with 230,000 options, and 250 large
+  quotes on one connection, while another caller kept printing. It never waited three seconds.
+- The ticket's case 8 and heavier pairs of jobs, sent slowly on every connection at once, to servers
+  with 64 MB to 4 GB. All of them printed.
+- 1,000 callers that hung up or reset at various stages, on a server with three connections. The next
+  caller was never turned away.
+- A job split at each byte, and cut off at each byte. The longest line, with its CR and LF sent apart.
+  A line that's too long, half a job, or bytes after `QUIT`, behind a confirmed job. An HTTP request.
+- 3,000 random documents and headings in Hindi, Tamil, Thai, Hebrew, Arabic, Korean and Japanese, with
+  flags, keycaps and odd spaces. No text was lost, no page was misnumbered, and no document's letter
+  was parted from its marks.
+- Odd and huge page ranges, the output of `pr`, and the server's own replies sent back as a document.
