@@ -1,4 +1,5 @@
 // These tests run the real main on a simulated network and clock.
+import net
 import tasks
 import server/scenarios { checkpoint, send_sigterm, wait, write_bytes }
 import ./model
@@ -725,6 +726,68 @@ test "a caller may send 12 MiB beyond a reply that it hasn't read" with scenario
     ahead = "PRINTERS{" ".repeat(65_536 - 9)}\n".repeat(192)
     expect ahead.size == 12 << 20
     expect send("a", ahead).count("PRINTER desk ") == 192
+  })
+}
+
+// Unlike a named connection, this one reads nothing until it's told to.
+fn connect() -> net.Conn { net.connect("127.0.0.1", scenarios.port) }
+
+fn write(caller: net.Conn, text: Str) { expect Net.write(caller, text) is :sent }
+
+// Sends the rest of a document a line at a time.
+fn trickle(caller: net.Conn, line_count: Size, gap: Duration) {
+  for _ in 0..line_count {
+    wait(gap)
+    write(caller, "a\n")
+  }
+}
+
+// Returns all the replies, which have to end without a reset or a second's pause.
+fn read_to_end(caller: net.Conn) -> Text {
+  var replies = List<u8>()
+  loop {
+    outcome = tasks.limit_waits(1s, () => Net.read(caller, edit replies, 1 << 20))
+    if outcome is :closed { return replies.utf8_lossy() }
+    expect outcome is :ok(_)
+  }
+}
+
+fn job_of(sheets: Size) -> Text {
+  "PRINTER office\nDATA\n" + "{xs(63)}\n".repeat(64 * sheets) + ".\nCONFIRM\n"
+}
+
+// Checks that all of `job_of(sheets)` arrives, and returns the replies that follow it.
+fn read_past_job(caller: net.Conn, sheets: Size) -> Text {
+  replies = read_to_end(caller)
+  (job, rest) = replies.cut_text("OK printed sheets={sheets}\n")
+  expect job.count("\nSHEET ") == sheets and job.count("|{xs(63)}\n") == 64 * sheets
+  rest else panic("the job has no OK printed")
+}
+
+test "a refused job that's sent slowly leaves the one before it its sheets" with scenarios {
+  (start, replies) = each(
+    ("REQUIRE punch=yes\nDATA\n", "ERROR unsupported office lacks punch=yes\n"),
+    ("DATA\n\u{1}\n", "{go_ahead}ERROR bad_text the document has the control character 0x01\n"),
+    ("DATA\n{xs(70_000)}\n", "{go_ahead}ERROR too_large a line is over 65536 bytes\n"),
+  )
+
+  // The simulated network holds 10 sheets, so the server goes on while they're unread.
+  sheets = each(10, 50, 100)
+  (line_count, gap) = each((15, 1s), (1, 45s))
+  with_server(() => {
+    caller = connect()
+    write(caller, "{job_of(sheets)}PRINTER office\n{start}")
+    trickle(caller, line_count, gap)
+    write(caller, ".\nCONFIRM\nQUIT\n")
+    expect read_past_job(caller, sheets) == "OK\n{replies}"
+  })
+}
+
+test "a caller that's reading gets an error and the end of the replies at once" with scenarios {
+  with_server(() => {
+    caller = connect()
+    write(caller, "PRINTER office\nREQUIRE punch=yes\n")
+    expect read_to_end(caller) == "OK\nERROR unsupported office lacks punch=yes\n"
   })
 }
 

@@ -1,14 +1,11 @@
 #!/usr/bin/env python3
 """Tries the built server on real sockets: random jobs at once, and the largest that it allows."""
-import os
 import random
 import socket
-import subprocess
 import textwrap
 from concurrent.futures import ThreadPoolExecutor
-from contextlib import contextmanager
 
-PORT = int(os.environ["PORT"])
+from server import PORT, running_server
 
 
 def start_job(options, lines):
@@ -214,19 +211,6 @@ def check_full_server():
         with stream:
             confirm(stream)
             assert stream.read().endswith(b"|a\nOK printed sheets=1\nOK bye\n")
-
-
-@contextmanager
-def running_server(**settings):
-    command = [os.environ["PROGRAM"], "--listen", f"127.0.0.1:{PORT}"]
-    server = subprocess.Popen(command, stdout=subprocess.PIPE, env=os.environ | settings)
-    try:
-        assert server.stdout.readline().startswith(b"listening on")
-        yield
-        server.terminate()
-        assert server.wait(10) == 0
-    finally:
-        server.kill()
 
 
 with running_server():

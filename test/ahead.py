@@ -1,0 +1,52 @@
+#!/usr/bin/env python3
+"""Sends a job slowly behind a confirmed one, on real sockets, where a reset discards replies."""
+import socket
+import time
+from concurrent.futures import ThreadPoolExecutor
+
+from server import PORT, running_server
+
+GO_AHEAD = b"OK\nOK send the document, and then a line with only a dot\n"
+
+# How each kind of second job starts, and how its replies end.
+UNSUPPORTED = b"REQUIRE punch=yes\nDATA\n", b"OK\nERROR unsupported office lacks punch=yes\n"
+BAD_TEXT = b"DATA\n\1\n", GO_AHEAD + b"ERROR bad_text the document has the control character 0x01\n"
+TOO_LONG = b"DATA\n" + b"x" * 70_000 + b"\n", GO_AHEAD + b"ERROR too_large a line is over 65536 bytes\n"
+
+
+def confirm_job(sheets):
+    caller = socket.create_connection(("127.0.0.1", PORT), timeout=30)
+    caller.sendall(b"PRINTER office\nDATA\n" + (b"x" * 63 + b"\n") * 64 * sheets + b".\nCONFIRM\n")
+    return caller
+
+
+def read_past_job(caller, sheets):
+    """Checks that the whole of the confirmed job arrives, and returns the replies that follow it."""
+    job, printed, rest = caller.makefile("rb").read().partition(b"OK printed sheets=%d\n" % sheets)
+    assert printed and job.count(b"\nSHEET ") == sheets and job.count(b"\n|") == 64 * sheets
+    return rest
+
+
+def check_slow_job(sheets, second_job, line_count, gap=1):
+    start, last_replies = second_job
+    with confirm_job(sheets) as caller:
+        caller.sendall(b"PRINTER office\n" + start)
+        for _ in range(line_count):
+            time.sleep(gap)
+            caller.sendall(b"a\n")
+        caller.sendall(b".\nCONFIRM\nQUIT\n")
+        assert read_past_job(caller, sheets).endswith(last_replies)
+
+
+def side_by_side(*checks):
+    with ThreadPoolExecutor(len(checks)) as pool:
+        list(pool.map(lambda check: check(), checks))
+
+
+if __name__ == "__main__":
+    with running_server():
+        side_by_side(
+            lambda: check_slow_job(100, UNSUPPORTED, 15),
+            lambda: check_slow_job(50, BAD_TEXT, 15),
+            lambda: check_slow_job(50, TOO_LONG, 15),
+        )
