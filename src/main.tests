@@ -3,6 +3,7 @@ import net
 import tasks
 import server/scenarios { checkpoint, send_sigterm, wait, write_bytes }
 import ./model
+import ./refusal { Code }
 
 fn with_server(scenario: fn()) {
   scenarios.run(main, settings: ["--listen", "127.0.0.1:8090"], scenario)
@@ -780,6 +781,43 @@ test "a refused job that's sent slowly leaves the one before it its sheets" with
     trickle(caller, line_count, gap)
     write(caller, ".\nCONFIRM\nQUIT\n")
     expect read_past_job(caller, sheets) == "OK\n{replies}"
+  })
+}
+
+// What earns each error after `PRINTER office`, if what's sent can earn it at all.
+fn mistakes(code: Code) -> List<Text> {
+  match code {
+    :bad_command => ["HELLO\n"]
+    :bad_value => ["COPIES 0\n"]
+    :out_of_order => ["CONFIRM\n", "DATA\na\n.\nDATA\n", "CANCEL\nDATA\n"]
+    :unsupported => ["REQUIRE punch=yes\n"]
+    :conflict => ["REQUIRE sides=booklet\nREQUIRE staple=yes\n"]
+    :bad_text => ["DATA\n\u{1}\n", "HEADING \u{1}\n"]
+    :no_pages => ["DATA\n.\n"]
+    :too_large => [xs(70_000), "DATA\n{xs(70_000)}\n", "DATA\n{"\u{c}".repeat(10_001)}\n"]
+    :too_wide => ["FIT\nDATA\n{xs(214)}\n.\n"]
+    :timeout | :busy | :shutting_down => []
+  }
+}
+
+type SheetCount = Int where 1 <= it <= 14
+type SilentSeconds = Int where 1 <= it <= 59
+type SendingSeconds = Int where 0 <= it <= 299
+
+test "a caller that sends a job ahead, at any pace, gets the replies of one that waits its turn" (
+  sheets: SheetCount,
+  gap: SilentSeconds,
+  sending: SendingSeconds,
+) with scenarios {
+  start = "PRINTER office\n" + each(Code.all.flat_map(code => mistakes(code)))
+  (line_count, end) = (sending / gap, ".\nCONFIRM\nQUIT\n")
+  with_server(() => {
+    caller = connect()
+    write(caller, job_of(sheets) + start)
+    trickle(caller, line_count, Duration.from_seconds(gap))
+    write(caller, end)
+    expect read_past_job(caller, sheets)
+      == send_until_closed(start + "a\n".repeat(line_count) + end)
   })
 }
 
