@@ -25,6 +25,8 @@
     layout and the quote give them.
 11. A job without `HEADING` gets the same replies as it did before there were headings.
 12. Any one job that the limits allow can be sent ahead of replies that I haven't read.
+13. If I send one job ahead within the limits, I get every sheet of the job before it, even if the
+    later job is refused.
 
 ## Other rules
 - The sheet layouts are written back to the caller, and nothing is saved.
@@ -37,6 +39,8 @@
   jobs at once make a new caller wait.
 - A caller that's over 12 MiB ahead of its replies and doesn't read is cut off, even partway through
   a job.
+- A caller that's refused for what it sent keeps its connection's place until it hangs up, is silent
+  for a minute, or has gone on for five minutes or 12 MiB. What it sends meanwhile is discarded.
 - A line that's too wide only by its indent still counts as `WRAPPED`, though it loses the indent and
   takes one row. A line with form feeds counts once, however many of its pieces are too wide.
 - With `FIT`, bad text and the limits on bytes end the job as the document arrives. The pages are only

@@ -829,6 +829,39 @@ test "a caller that's reading gets an error and the end of the replies at once" 
   })
 }
 
+// Whether the server has closed its socket, which only shows in a later write.
+fn is_cut_off(caller: net.Conn) -> Bool {
+  _ = Net.write(caller, "a\n")
+  wait(100ms)
+  Net.write(caller, "a\n") is :closed
+}
+
+test "a refused caller is cut off if it's silent, sends for too long or sends too much"
+    with scenarios {
+  (ahead, line_count, silence) = each((0, 0, 63s), (0, 6, 10s), (13 << 20, 0, 3s))
+  with_server(() => {
+    caller = connect()
+    write(caller, "HELLO\n" + xs(ahead))
+    expect read_to_end(caller).starts_with("ERROR bad_command")
+    trickle(caller, line_count, 49s)
+    wait(silence)
+    expect is_cut_off(caller)
+  })
+}
+
+test "a shutdown doesn't wait for a refused caller" with scenarios {
+  with_server(() => {
+    caller = connect()
+    write(caller, "HELLO\n")
+    expect read_to_end(caller).starts_with("ERROR bad_command")
+    write(caller, "half a line")
+    since = checkpoint()
+    send_sigterm()
+    expect since.exit_codes() == [0]
+    expect checkpoint().at - since.at < 1000
+  })
+}
+
 test "a silent caller is told why it's cut off" with scenarios {
   with_server(() => {
     _ = send("a", "PRINTERS\n")

@@ -19,6 +19,9 @@ const max_line_size = 64 << 10
 // What a caller may send beyond a reply that it hasn't read. That's room for any one job.
 const max_sent_ahead = 12 << 20
 
+const max_silence = 1m
+const max_sending_time = 5m
+
 // Beyond the document's size, each line may be sent with a CR and a doubled dot. A page has a line
 // for each row at most, and one for a form feed. What's left over is for the job's commands.
 test "the longest job can be sent ahead, whatever its settings" {
@@ -31,7 +34,8 @@ test "the longest job can be sent ahead, whatever its settings" {
 pub const options: listener.Options = listener.Options {
   shutdown_timeout: 4s,
   files_per_connection: 0,
-  request_read_timeout: 5m,
+  idle_timeout: max_silence,
+  request_read_timeout: max_sending_time,
   memory_per_connection: 3 * document.max_size + max_sent_ahead,
   limits: tasks.Limits { cpu: :per_slice(10s), memory: 6 * document.max_size + 3 * max_sent_ahead },
 }
@@ -46,13 +50,39 @@ pub fn handle_connection(edit connection: listener.Connection) {
       and take_job never failed
   }
 
-  // The claims below are about these two calls, so nothing else may read or write.
+  // The claims below are about the first two calls, so nothing else may read or write until the
+  // last command has run.
   claim never uses network except [
     listener.Connection.read_line,
     listener.Connection.send_while_reading,
+    hang_up,
   ]
 
-  converse(edit connection) catch Refusal(refusal) { send(edit connection, reply.error(refusal)) }
+  claim before converse(_) { hang_up never called }
+
+  converse(edit connection) catch e {
+    refusal = match e {
+      Refusal(given) => given
+      listener.EndReason(:too_long) => Refusal(:too_large, "a line is over {max_line_size} bytes")
+      listener.EndReason(reason) => fail reason
+    }
+
+    send(edit connection, reply.error(refusal))
+    hang_up(edit connection)
+  }
+}
+
+// Ends the replies, and discards the rest of what the caller sends. If any of that reached a closed
+// socket, the connection would be reset, and the caller would lose the replies that it hasn't read.
+fn hang_up(edit connection: listener.Connection) {
+  Net.shutdown(connection.socket)
+  tasks.limit_waits(max_sending_time, () => {
+    var discarded = 0
+    while discarded <= max_sent_ahead {
+      connection.mark_idle()  // A shutdown doesn't wait for this.
+      discarded += connection.read_some(max_line_size).size
+    }
+  }) catch _ {}  // The caller has had its error, and mustn't get another for how this ends.
 }
 
 fn converse(edit connection: listener.Connection) {
@@ -465,14 +495,13 @@ fn send(edit connection: listener.Connection, text: Str) {
   connection.send_while_reading(text, max_sent_ahead)
 }
 
-// The listener calls this when it ends a connection itself.
+// The listener calls this when it ends a connection itself. A line that's too long never gets here.
 pub fn send_goodbye(socket: net.Conn, reason: listener.EndReason) {
   refusal = match reason {
     :full => Refusal(:busy, "try again later")
     :idle => Refusal(:timeout, "waited too long for input")
     :draining => Refusal(:shutting_down, "try again later")
-    :too_long => Refusal(:too_large, "a line is over {max_line_size} bytes")
-    :stopped(_) | :closed | :aborted => return
+    :too_long | :stopped(_) | :closed | :aborted => return
   }
 
   _ = Net.write(socket, reply.error(refusal))

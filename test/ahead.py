@@ -38,6 +38,13 @@ def check_slow_job(sheets, second_job, line_count, gap=1):
         assert read_past_job(caller, sheets).endswith(last_replies)
 
 
+def check_newcomer_is_turned_away(delay):
+    time.sleep(delay)
+    with socket.create_connection(("127.0.0.1", PORT), timeout=30) as caller:
+        caller.sendall(b"QUIT\n")
+        assert caller.makefile("rb").read() == b"ERROR busy try again later\n"
+
+
 def side_by_side(*checks):
     with ThreadPoolExecutor(len(checks)) as pool:
         list(pool.map(lambda check: check(), checks))
@@ -49,4 +56,11 @@ if __name__ == "__main__":
             lambda: check_slow_job(100, UNSUPPORTED, 15),
             lambda: check_slow_job(50, BAD_TEXT, 15),
             lambda: check_slow_job(50, TOO_LONG, 15),
+        )
+
+    # This server has room for one caller.
+    with running_server(STET_MEMORY="72M"):
+        side_by_side(
+            lambda: check_slow_job(50, UNSUPPORTED, 1, gap=8),
+            lambda: check_newcomer_is_turned_away(7),
         )
