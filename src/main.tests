@@ -774,13 +774,26 @@ test "a refused job that's sent slowly leaves the one before it its sheets" with
 
   // The simulated network holds 10 sheets, so the server goes on while they're unread.
   sheets = each(10, 50, 100)
-  (line_count, gap) = each((15, 1s), (1, 45s))
+  (line_count, gap) = each((15, 1s), (1, 45s), (6, 45s))
   with_server(() => {
     caller = connect()
     write(caller, "{job_of(sheets)}PRINTER office\n{start}")
     trickle(caller, line_count, gap)
     write(caller, ".\nCONFIRM\nQUIT\n")
     expect read_past_job(caller, sheets) == "OK\n{replies}"
+  })
+}
+
+test "a good job that's sent slowly is printed, and so is the one before it" with scenarios {
+  (line_count, sheets) = each((90, 2), (280, 5))
+  with_server(() => {
+    caller = connect()
+    write(caller, job_of(1563) + "PRINTER office\nDATA\n")
+    trickle(caller, line_count, 1s)
+    write(caller, ".\nCONFIRM\nQUIT\n")
+    replies = read_past_job(caller, 1563)
+    expect replies.count("|a\n") == line_count
+    expect replies.ends_with("OK printed sheets={sheets}\nOK bye\n")
   })
 }
 

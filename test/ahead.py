@@ -27,7 +27,7 @@ def read_past_job(caller, sheets):
     return rest
 
 
-def check_slow_job(sheets, second_job, line_count, gap=1):
+def check_slow_job(sheets, second_job, line_count, gap=1, read_after=0):
     start, last_replies = second_job
     with confirm_job(sheets) as caller:
         caller.sendall(b"PRINTER office\n" + start)
@@ -35,6 +35,7 @@ def check_slow_job(sheets, second_job, line_count, gap=1):
             time.sleep(gap)
             caller.sendall(b"a\n")
         caller.sendall(b".\nCONFIRM\nQUIT\n")
+        time.sleep(read_after)
         assert read_past_job(caller, sheets).endswith(last_replies)
 
 
@@ -47,7 +48,8 @@ def check_newcomer_is_turned_away(delay):
 
 def side_by_side(*checks):
     with ThreadPoolExecutor(len(checks)) as pool:
-        list(pool.map(lambda check: check(), checks))
+        failures = [done.exception() for done in list(map(pool.submit, checks))]
+    assert not any(failures), failures
 
 
 if __name__ == "__main__":
