@@ -813,7 +813,7 @@ fn mistakes(code: Code) -> List<Text> {
   }
 }
 
-type SheetCount = Int where 1 <= it <= 14
+type SheetCount = Int where 1 <= it <= 40
 type SilentSeconds = Int where 1 <= it <= 59
 type SendingSeconds = Int where 0 <= it <= 299
 
@@ -821,14 +821,17 @@ test "a caller that sends a job ahead, at any pace, gets the replies of one that
   sheets: SheetCount,
   gap: SilentSeconds,
   sending: SendingSeconds,
+  before_reading: SilentSeconds,
 ) with scenarios {
-  start = "PRINTER office\n" + each(Code.all.flat_map(code => mistakes(code)))
+  good: List<Text> = ["DATA\na\n", "FIT\nHEADING Log\nDATA\na\n"]
+  start = "PRINTER office\n" + each(good + Code.all.flat_map(code => mistakes(code)))
   (line_count, end) = (sending / gap, ".\nCONFIRM\nQUIT\n")
   with_server(() => {
     caller = connect()
     write(caller, job_of(sheets) + start)
     trickle(caller, line_count, Duration.from_seconds(gap))
     write(caller, end)
+    wait(Duration.from_seconds(before_reading))
     expect read_past_job(caller, sheets)
       == send_until_closed(start + "a\n".repeat(line_count) + end)
   })
