@@ -25,8 +25,8 @@
     layout and the quote give them.
 11. A job without `HEADING` gets the same replies as it did before there were headings.
 12. Any one job that the limits allow can be sent ahead of replies that I haven't read.
-13. If I send one job ahead within the limits, I get every sheet of the job before it, even if the
-    later job is refused.
+13. If I send one job ahead within the limits, I get every sheet of the job before it, whether the
+    later job is good or refused.
 
 ## Other rules
 - The sheet layouts are written back to the caller, and nothing is saved.
@@ -41,6 +41,8 @@
   a job.
 - A caller that's refused for what it sent keeps its connection's place until it hangs up, is silent
   for a minute, or has gone on for five minutes or 12 MiB. What it sends meanwhile is discarded.
+- After `QUIT`, a refused line or the end of a caller's input, the connection keeps its place for up
+  to six minutes while earlier replies are undelivered. It's then closed, and they may be lost.
 - A line that's too wide only by its indent still counts as `WRAPPED`, though it loses the indent and
   takes one row. A line with form feeds counts once, however many of its pieces are too wide.
 - With `FIT`, bad text and the limits on bytes end the job as the document arrives. The pages are only
@@ -69,7 +71,7 @@
 - Pages keep their numbers from the whole document. Each copy starts on a new sheet, and its blanks
   come at the end.
 - Staples and holes don't move the text, and there's no limit on how many sheets they go through.
-- A caller that reads its sheets at only a few KB a second looks as if it has stopped, and is cut off.
+- A caller that reads its sheets at under about 1 KB a second looks as if it has stopped, and is cut off.
 - The server takes one connection for each 72 MiB of its memory, and tells further callers `busy`.
 - A job that isn't confirmed is forgotten when its connection ends. A shutdown gives a job that's
   printing a few seconds to finish, and then resets its connection.

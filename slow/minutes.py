@@ -29,6 +29,19 @@ def check_late_reader(last_lines, last_replies, closes):
         assert read_past_job(caller, 50) == last_replies
 
 
+def check_caller_that_never_reads(sheets, second_job):
+    try:
+        with confirm_job(sheets) as caller:
+            caller.sendall(b"PRINTER office\n" + second_job[0])
+            for seconds in range(1, 380):
+                time.sleep(1)
+                caller.sendall(b"a\n")
+    except ConnectionError:
+        assert seconds > 355
+        return
+    raise AssertionError("the caller wasn't cut off")
+
+
 with running_server():
     refused = b"PRINTER office\n" + UNSUPPORTED[0]
     side_by_side(
@@ -41,6 +54,8 @@ with running_server():
         lambda: check_late_reader(b"QUIT\n", b"OK bye\n", closes=False),
         lambda: check_late_reader(b"", b"", closes=True),
         lambda: check_late_reader(refused, UNSUPPORTED[1], closes=True),
+        lambda: check_caller_that_never_reads(1563, good_job(6)),
+        lambda: check_caller_that_never_reads(50, UNSUPPORTED),
     )
 
 # This server has room for one caller.

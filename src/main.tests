@@ -865,6 +865,18 @@ test "a refused caller is cut off if it's silent, sends for too long or sends to
   })
 }
 
+test "replies may wait unread for six minutes, and no longer" with scenarios {
+  with_server(() => {
+    (late, too_late) = (connect(), connect())
+    write(late, job_of(50) + "QUIT\n")
+    write(too_late, job_of(50) + "QUIT\n")
+    wait(359s)
+    expect read_past_job(late, 50) == "OK bye\n"
+    wait(3s)
+    expect is_cut_off(too_late)
+  })
+}
+
 test "a shutdown doesn't wait for a refused caller" with scenarios {
   with_server(() => {
     caller = connect()

@@ -14,6 +14,8 @@ import ./reply
 import ./sheets { Sheet }
 import ./ticket { Agreement, Ticket }
 
+const bye = "OK bye\n"
+
 const max_line_size = 64 << 10
 
 // What a caller may send beyond a reply that it hasn't read. That's room for any one job.
@@ -21,6 +23,9 @@ const max_sent_ahead = 12 << 20
 
 const max_silence = 1m
 const max_sending_time = 5m
+
+// A caller may take its time over sending the next job, and then over starting to read.
+const max_unread_time = max_sending_time + max_silence
 
 // Beyond the document's size, each line may be sent with a CR and a doubled dot. A page has a line
 // for each row at most, and one for a form feed. What's left over is for the job's commands.
@@ -36,6 +41,7 @@ pub const options: listener.Options = listener.Options {
   files_per_connection: 0,
   idle_timeout: max_silence,
   request_read_timeout: max_sending_time,
+  write_timeout: max_unread_time,
   memory_per_connection: 3 * document.max_size + max_sent_ahead,
   limits: tasks.Limits { cpu: :per_slice(10s), memory: 6 * document.max_size + 3 * max_sent_ahead },
 }
@@ -55,28 +61,65 @@ pub fn handle_connection(edit connection: listener.Connection) {
   claim never uses network except [
     listener.Connection.read_line,
     listener.Connection.send_while_reading,
-    hang_up,
+    end_replies,
+    discard_input,
   ]
 
-  claim before converse(_) { hang_up never called }
+  claim before read_command(_) { end_replies never called and discard_input never called }
 
   converse(edit connection) catch e {
     refusal = match e {
       Refusal(given) => given
       listener.EndReason(:too_long) => Refusal(:too_large, "a line is over {max_line_size} bytes")
-      listener.EndReason(reason) => fail reason
+      listener.EndReason(reason) => {
+        // A caller that has closed its sending side may still read.
+        if reason is :closed { end_replies(connection.socket) }
+        fail reason
+      }
     }
 
+    deadline = Clock.monotonic() + max_sending_time
     send(edit connection, reply.error(refusal))
-    hang_up(edit connection)
+    end_replies(connection.socket)
+    return discard_input(edit connection, deadline)
+  }
+
+  end_replies(connection.socket)
+}
+
+// Linux soon gives up on the replies of a closed socket, so this keeps it open until they arrive.
+fn end_replies(socket: net.Conn) {
+  // If the caller may have closed its side, nothing would cut the wait short. So it sees the end
+  // afterward, or it could call again and find its old connection in the way.
+  if Net.peek(socket) is :quiet { Net.shutdown(socket) }
+  tasks.limit_waits(max_unread_time, () => wait_for_delivery(socket))
+  Net.shutdown(socket)
+}
+
+// This discards any input, since the caller may not read until it has sent everything.
+fn wait_for_delivery(socket: net.Conn) {
+  var pause = 1ms
+  while has_undelivered_replies(socket) and not listener.is_draining() {
+    var discarded = List<u8>()
+    match tasks.limit_waits(pause, () => Net.read(socket, edit discarded, max_line_size)) {
+      :ok(_) | :timed_out => {}
+      :closed if has_undelivered_replies(socket) and Net.peek(socket) is not :broken =>
+        _ = tasks.sleep(pause)
+      else => return
+    }
+
+    pause = min(pause * 2, 50ms)
   }
 }
 
-// Ends the replies, and discards the rest of what the caller sends. If any of that reached a closed
-// socket, the connection would be reset, and the caller would lose the replies that it hasn't read.
-fn hang_up(edit connection: listener.Connection) {
-  Net.shutdown(connection.socket)
-  tasks.limit_waits(max_sending_time, () => {
+// A caller's machine is slow to acknowledge the goodbye, and the end of the replies, which counts
+// as a byte. Waiting for just those would keep the next caller out of a full server.
+fn has_undelivered_replies(socket: net.Conn) -> Bool { Net.unacked_bytes(socket) > bye.size + 1 }
+
+// Reads the rest of a job that was refused. If any of it reached a closed socket, the connection
+// would be reset, and the caller would lose the replies that it hasn't read.
+fn discard_input(edit connection: listener.Connection, deadline: MonotonicTime) {
+  tasks.limit_waits(deadline - Clock.monotonic(), () => {
     var discarded = 0
     while discarded <= max_sent_ahead {
       connection.mark_idle()  // A shutdown doesn't wait for this.
@@ -92,7 +135,7 @@ fn converse(edit connection: listener.Connection) {
     match read_command(edit connection) {
       :list_printers => send(edit connection, reply.printers())
       :printer(printer) => take_job(edit connection, printer)
-      :quit => return send(edit connection, "OK bye\n")
+      :quit => return send(edit connection, bye)
       else => fail Refusal(:out_of_order, "expected PRINTERS, PRINTER or QUIT")
     }
   }

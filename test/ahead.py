@@ -46,6 +46,29 @@ def check_newcomer_is_turned_away(delay):
         assert caller.makefile("rb").read() == b"ERROR busy try again later\n"
 
 
+def check_input_after_the_end(last_line, last_reply):
+    with confirm_job(50) as caller:
+        caller.sendall(last_line.ljust(12 << 20, b"\n"))
+        assert read_past_job(caller, 50).startswith(last_reply)
+
+
+def check_caller_can_call_again(last_line, last_reply):
+    for _ in range(5):
+        with confirm_job(50) as caller:
+            caller.sendall(last_line)
+            caller.shutdown(socket.SHUT_WR)
+            time.sleep(0.1)
+            assert read_past_job(caller, 50).startswith(last_reply)
+
+
+def check_quit_frees_the_place():
+    with confirm_job(1) as first:
+        first.sendall(b"QUIT\n")
+        assert read_past_job(first, 1) == b"OK bye\n"
+        time.sleep(0.5)
+        check_slow_job(1, UNSUPPORTED, 0)
+
+
 def side_by_side(*checks):
     with ThreadPoolExecutor(len(checks)) as pool:
         failures = [done.exception() for done in list(map(pool.submit, checks))]
@@ -66,3 +89,7 @@ if __name__ == "__main__":
             lambda: check_slow_job(50, UNSUPPORTED, 1, gap=8),
             lambda: check_newcomer_is_turned_away(7),
         )
+        for ending in [(b"QUIT\n", b"OK bye\n"), (b"HELLO\n", b"ERROR bad_command ")]:
+            check_input_after_the_end(*ending)
+            check_caller_can_call_again(*ending)
+        check_quit_frees_the_place()
