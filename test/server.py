@@ -4,12 +4,12 @@ import subprocess
 from contextlib import contextmanager
 
 PORT = int(os.environ["PORT"])
+COMMAND = [os.environ["PROGRAM"], "--listen", f"127.0.0.1:{PORT}"]
 
 
 @contextmanager
 def running_server(**settings):
-    command = [os.environ["PROGRAM"], "--listen", f"127.0.0.1:{PORT}"]
-    server = subprocess.Popen(command, stdout=subprocess.PIPE, env=os.environ | settings)
+    server = subprocess.Popen(COMMAND, stdout=subprocess.PIPE, env=os.environ | settings)
     try:
         assert server.stdout.readline().startswith(b"listening on")
         yield
