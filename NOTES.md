@@ -27,6 +27,7 @@
 12. Any one job that the limits allow can be sent ahead of replies that I haven't read.
 13. If I send one job ahead within the limits, I get every sheet of the job before it, whether the
     later job is good or refused.
+14. A server that starts has the memory for any one job that the limits allow.
 
 ## Other rules
 - The sheet layouts are written back to the caller, and nothing is saved.
@@ -72,6 +73,7 @@
   come at the end.
 - Staples and holes don't move the text, and there's no limit on how many sheets they go through.
 - A caller that reads its sheets at under about 1 KB a second looks as if it has stopped, and is cut off.
-- The server takes one connection for each 72 MiB of its memory, and tells further callers `busy`.
+- The server takes one connection for each 72 MiB of its memory, and tells further callers `busy`,
+  whatever their address.
 - A job that isn't confirmed is forgotten when its connection ends. A shutdown gives a job that's
   printing a few seconds to finish, and then resets its connection.

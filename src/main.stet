@@ -4,6 +4,7 @@
 
 import cli
 import net
+import runtime
 import tasks
 import server/listener
 import ./reply
@@ -24,13 +25,23 @@ data Options is cli.Cli {
   listen: net.Address,  // where callers connect
 }
 
+// The listener gives half of the memory to connections, and there has to be room for one.
+const min_memory = 2 * talk.options.memory_per_connection
+
 // The exit code is 2 for a bad option, and 1 for any other failure.
 fn main() {
   Options { listen: address } = cli.read<Options>("print-intake")
+  if runtime.read(:memory_limit) is some(limit) and limit < min_memory {
+    Log.line("the server needs {min_memory >> 20} MiB of memory, and has {limit >> 20} MiB")
+    tasks.quit(1)
+  }
+
+  // Unless it's given a number, a full listener still takes a caller from a new address.
+  max_connections = talk.options.effective_max_connections()
   has_listened = listener.serve(
     address.host,
     address.port,
-    talk.options,
+    listener.Options { ..talk.options, max_connections },
     port => Console.line("listening on {address.line_with_port(port)}"),
     connection => talk.handle_connection(edit connection),
     talk.send_goodbye,
