@@ -569,6 +569,33 @@ test "a heading that's empty, isn't text or is out of place is refused at once" 
   })
 }
 
+const wide_space = "\u{3000}"
+
+test "ideographic spaces at the end of a line take no width" with scenarios {
+  with_server(() => {
+    body = "ab{wide_space.repeat(50)}\n".repeat(64)
+    plain_quote = quote("office", "", "ab\n.\n")
+    expect plain_quote.ends_with(
+      " orientation=portrait pitch=12\nPAGES 1 OF 1\nOK quote sheets=1\n"
+    )
+    expect quote("office", "", "{body}.\n") == plain_quote
+    expect quote("office", "FIT\n", "ab{wide_space.repeat(110)}\n.\n") == plain_quote
+    expect pages_and_sheets("", body)
+      == "PAGES 1 OF 1\nOK quote sheets=1\nSHEET 1 COPY 1\nFRONT PAGE 1\n{"|ab\n".repeat(64)}"
+  })
+}
+
+test "ideographic spaces are dropped after a heading and before a form feed, but not elsewhere"
+    with scenarios {
+  with_server(() => {
+    body = "□a□b\nc□ \t□\u{c}□\n".replace("□", wide_space)
+    expect pages_and_sheets("HEADING Sales{wide_space.repeat(50)}\n", body)
+      == "PAGES 1 OF 1\nOK quote sheets=1\nSHEET 1 COPY 1\nFRONT PAGE 1\n"
+        + heading_rows("Sales", 71, "Page 1 of 1")
+        + "|{wide_space}a{wide_space}b\n|c\n"
+  })
+}
+
 test "a document's lines are never taken for the protocol's" with scenarios {
   with_server(() => {
     expect printed("a", "", "..\r\n...a\n.5\n\nCONFIRM\nOK\nGET / HTTP/1.1\n.\r\n")
