@@ -98,20 +98,33 @@ test "the pages are the model's" (pieces: List<Piece>, columns: FewColumns, rows
     == model.pages_of(text + "\n", columns, rows).map(page => page.map(row => "{row}\n").join(""))
 }
 
-type Padding = Int where 0 <= it <= 25
+table Padding | spelling: Str {
+  space       | " "
+  tab         | "\t"
+  wide_space  | "\u{3000}"
+}
 
-test "padding before a line's end or a form feed changes no page" (
+test "padding before a line's end or a form feed changes no page and no warning" (
   pieces: List<Piece>,
-  spaces: Padding,
-  has_tab: Bool,
+  blanks: List<Padding>,
   columns: FewColumns,
   rows: FewRows,
 ) {
   text = pieces.map(piece => spelling(piece)).join("")
-  padding = " ".repeat(spaces) + if has_tab { "\t" } else { "" }
+  padding = blanks.map(blank => blank.spelling).join("")
   padded = text.replace("\n", "{padding}\n").replace("\u{c}", "{padding}\u{c}") + padding
   size = PageSize { columns, rows }
-  expect paginate(padded.split('\n').list(), size) == paginate(text.split('\n').list(), size)
+  expect laid_out(padded.split('\n').list(), size) == laid_out(text.split('\n').list(), size)
+}
+
+test "an ideographic space inside a line is kept, and isn't a place to break" {
+  expect paginate(["a b\u{3000}c"]) == ["a\nb\u{3000}c\n"]
+  expect paginate(["abc\u{3000} \u{3000}d"]) == ["abc\u{3000}\n\u{3000}d\n"]
+}
+
+test "no other blank character is padding" {
+  line = "a\u{3000}" + each("\u{a0}", "\u{2003}", "\u{200b}", "\u{3164}", "\u{feff}")
+  expect paginate([line]) == ["{line}\n"]
 }
 
 test "a form feed starts the tab stops again" {

@@ -47,8 +47,18 @@ test "a heading has all of its text and its number, inside the page's edges" (
   label = "Page {min(a, b)} of {max(a, b)}"
   rows = rows_for(text, columns, min(a, b), max(a, b))
   expect rows.size == height(Heading(text), columns, max(a, b))
-  expect rows.join("").replace(" ", "") == (text + label).replace(" ", "")
+  expect rows.join("").replace(" ", "") == (model.unpadded(text) + label).replace(" ", "")
   expect rows.all(row => model.width(row) <= columns)
   expect rows[rows.size - 2].ends_with(label) and model.width(rows[rows.size - 2]) == columns
   expect rows.last() == ""
+}
+
+test "padding after a heading changes none of its rows" (
+  pieces: List<Piece>,
+  are_wide: List<Bool>,
+  columns: FewColumns,
+) {
+  text = pieces.filter(piece => piece is not :tab | :newline | :feed).map(spelling).join("")
+  padding = are_wide.map(is_wide => if is_wide { "\u{3000}" } else { " " }).join("")
+  expect rows_for(text + padding, columns, 1, 1) == rows_for(text, columns, 1, 1)
 }

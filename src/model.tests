@@ -12,26 +12,36 @@ pub type Piece =
   | accent
   | dot
   | space
+  | wide_space
   | tab
   | newline
   | feed
 
 pub table spelling(piece: Piece) -> Str {
-  :letter    => "a"
-  :word      => "bcd"
-  :long_word => "efghijklmnopqrstuvwxyz"
-  :wide      => "日"
-  :emoji     => "⚠\u{fe0f}"
-  :accent    => "\u{301}"
-  :dot       => "."
-  :space     => " "
-  :tab       => "\t"
-  :newline   => "\n"
-  :feed      => "\u{c}"
+  :letter     => "a"
+  :word       => "bcd"
+  :long_word  => "efghijklmnopqrstuvwxyz"
+  :wide       => "日"
+  :emoji      => "⚠\u{fe0f}"
+  :accent     => "\u{301}"
+  :dot        => "."
+  :space      => " "
+  :wide_space => "\u{3000}"
+  :tab        => "\t"
+  :newline    => "\n"
+  :feed       => "\u{c}"
 }
 
 // The emoji is two Chars, and takes two columns.
-pub fn width(text: Str) -> Int { text.char_count() + text.count("日") - text.count("\u{301}") }
+pub fn width(text: Str) -> Int {
+  text.char_count() + text.count("日") + text.count("\u{3000}") - text.count("\u{301}")
+}
+
+pub fn unpadded(text: Str) -> Text {
+  var chars = text.char_list()
+  while chars.last() is some(' ' | '\t' | '\u{3000}') { _ = chars.pop() }
+  Text.from_chars(chars)
+}
 
 fn without_tabs(line: Str) -> Text {
   var text = ""
@@ -45,7 +55,7 @@ fn without_tabs(line: Str) -> Text {
 
 pub fn line_widths(text: Str) -> List<Int> {
   text.split('\n').map(line => {
-    line.split('\u{c}').map(piece => width(without_tabs(piece).trim_end())).max() else 0
+    line.split('\u{c}').map(piece => width(unpadded(without_tabs(piece)))).max() else 0
   })
 }
 
@@ -79,7 +89,7 @@ pub fn pages_of(text: Str, columns: Int, height: Int) -> List<List<Text>> {
   var pages = List<List<Text>>()
   sections = text.split('\u{c}').list()
   for at, section in sections {
-    var lines = section.split('\n').map(line => line.trim_end())
+    var lines = section.split('\n').map(line => unpadded(line))
     if lines.last() == "" { _ = lines.pop() }
     if at > 0 and lines.first() == "" { lines.remove(0) }
     rows = lines.flat_map(line => rows_of_line(line, columns))
@@ -172,7 +182,7 @@ pub fn script(printer: Printer, requests: [Request], text: Str) -> Text {
     :pages(a, b) => "PAGES {span_text(a)},{span_text(b)}\n"
     :copies(count) => "COPIES {count}\n"
     :fit => "FIT\n"
-    :heading(columns) => "HEADING  {heading_text(columns)} \n"
+    :heading(columns) => "HEADING  {heading_text(columns)} \u{3000} \n"
   })
 
   body = "DATA\n{text}".replace("\n.", "\n..")
