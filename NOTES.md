@@ -28,6 +28,7 @@
 13. If I send one job ahead within the limits, I get every sheet of the job before it, whether the
     later job is good or refused.
 14. A server that starts has the memory for any one job that the limits allow.
+15. Spaces, tabs or ideographic spaces after a line's text never change how it's laid out.
 
 ## Other rules
 - The sheet layouts are written back to the caller, and nothing is saved.
@@ -54,7 +55,9 @@
   count toward the document's 8 MiB.
 - If it takes the number of pages to tell whether the number fits beside a heading, then too many pages
   end the job at the closing dot, as with `FIT`.
-- Only spaces are dropped around a heading, so a tab just after `HEADING` or at the end is `bad_text`.
+- Tabs aren't dropped around a heading, so one just after `HEADING` or at the end is `bad_text`.
+- A heading of only ideographic spaces is `bad_command`, as one of only spaces is.
+- The padding that's dropped from a line still counts toward the limits on bytes.
 - The `out_of_order` message that lists a job's options leaves out `HEADING`, because of rule 11.
 - A later `PAGES` or `COPIES` replaces an earlier one. Repeating a requirement or a preference changes
   nothing, and a second preference for the same option is a fallback, reported as dropped if unused.
@@ -66,8 +69,8 @@
   feed. A wide character or an emoji takes two columns, and an accent takes none. An emoji that's
   joined from several, or has a skin tone, gets room for each part, in case they're drawn apart.
 - A form feed ends the page, even an empty one, so a leading form feed makes a blank first page. One
-  that follows a full page or ends the document adds no extra page. Spaces or tabs that stand alone
-  beside one make no row.
+  that follows a full page or ends the document adds no extra page. Padding that stands alone beside
+  one makes no row.
 - A line that starts with a single dot, and has more after it, is printed as it is.
 - Pages keep their numbers from the whole document. Each copy starts on a new sheet, and its blanks
   come at the end.

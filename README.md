@@ -76,9 +76,13 @@ Text is set inside half-inch margins. A pitch of 12, 15 or 20 is that many colum
 6, 8 or 10 rows. So at pitch 12 an A4 page has 87 columns and 64 rows, or 58 and 43 in a booklet.
 Landscape swaps the page's width and height, which gives 128 and 43.
 
-A line's width is its columns, with tabs expanded and trailing spaces dropped, and a line with form
-feeds is as wide as its widest piece. If any line is wider than the page, the quote has a line such
-as `WRAPPED 300 WIDEST 132 COLUMNS 87` just before `PAGES`. That's how many lines are too wide, the
+Padding is any mix of spaces, tabs and ideographic spaces (U+3000) at the end of a line or before a
+form feed, and it's dropped. Anywhere else an ideographic space is kept, takes two columns, and isn't
+a place to break.
+
+A line's width is its columns, with tabs expanded and padding dropped, and a line with form feeds is
+as wide as its widest piece. If any line is wider than the page, the quote has a line such as
+`WRAPPED 300 WIDEST 132 COLUMNS 87` just before `PAGES`. That's how many lines are too wide, the
 greatest width, and the page's columns. The whole document counts, whatever `PAGES` selects.
 
 With `FIT`, which holds for that job alone, the settings are chosen once the document has arrived:
@@ -97,9 +101,10 @@ page of step 1, as in `ERROR too_wide line 2 needs 214 columns, and at most 213 
 With `HEADING`, which also holds for that job alone, each page starts with the text at the left and a
 number such as `Page 3 of 12` that ends in the last column. An empty row follows, so the page holds
 two fewer of the document's rows. The numbers go by the whole document, and the blanks that fill out
-a sheet stay blank. The text is the rest of the line without the spaces around it, and can't have a
-tab, a form feed or anything that a document can't. A later heading replaces an earlier one. One
-that's too long for its row takes more rows, and is refused as `too_large` if it leaves none.
+a sheet stay blank. The text is the rest of the line, without the spaces before it or the spaces and
+ideographic spaces after it. It can't have a tab, a form feed or anything that a document can't. A
+later heading replaces an earlier one. One that's too long for its row takes more rows, and is refused
+as `too_large` if it leaves none.
 
 A caller that's silent for a minute is cut off, and so is one that leaves the replies unread for that
 long. It may send 12 MiB beyond a reply that it hasn't read, which is room for one more job with any
@@ -129,15 +134,16 @@ Settings:
 
 Pages:
 
-- The pages have every character of the document but its spaces, tabs, form feeds and line endings,
-  once and in order.
+- The pages have every character of the document but its padding, spaces, tabs, form feeds and line
+  endings, once and in order.
 - With `FIT`, or if no line is wider than the page, nothing is wrapped. Each line is one row, with tabs
-  expanded and trailing spaces dropped. A line with form feeds has a row for each piece that isn't blank.
+  expanded and padding dropped. A line with form feeds has a row for each piece that isn't blank.
 - A page has room for as many columns and rows as fit inside the margins, for the agreed paper, pitch,
   orientation and fold. Its text stays inside that room, heading and all.
-- With `HEADING`, each page starts with all of the heading's text, apart from spaces. Then come the
-  page's number as in the layout, the document's number of pages as in the quote, and an empty row.
-  The numbers end in the last column. That they have room on their row is checked on every page.
+- With `HEADING`, each page starts with all of the heading's text, apart from its spaces and padding.
+  Then come the page's number as in the layout, the document's number of pages as in the quote, and an
+  empty row. The numbers end in the last column. That they have room on their row is checked on every
+  page.
 - A heading that fits beside the last page's number shares the number's row, and keeps its spaces.
 - The blanks that fill out a sheet have no rows, and a job without `HEADING` has only its document's.
 
@@ -168,6 +174,7 @@ Commands and replies:
 - Which setting an option gets when nothing is asked for, apart from `FIT`'s pitch and orientation.
 - Where a line breaks and a page ends, and that a form feed ends one. In a document with a line that's
   too wide, which spaces and blank lines are kept.
+- That padding changes nothing in the layout of a line or a heading that's wrapped.
 - How many columns a character takes, and that one with several parts stays whole. Tests compare
   both with Stet's `unicode` library, which the server also gets each part's width from.
 - Where a long heading breaks and which of its spaces are kept, and that a heading costs a page no

@@ -47,9 +47,9 @@ pub fn parse(line: [u8]) -> Command fails Refusal {
 }
 
 fn parse_heading(rest: [u8]) -> Heading fails Refusal {
-  text = rest.trim_chars(" ")
-  if text.is_empty() { fail Refusal(:bad_command, "expected the heading's text") }
-  Heading(text)
+  given = Heading(rest.trim_start_chars(" "))
+  if given.text.is_empty() { fail Refusal(:bad_command, "expected the heading's text") }
+  given
 }
 
 fn parse_choice(word: Str) -> Choice? {
@@ -87,6 +87,9 @@ expect parse("COPIES 0") fails Refusal { code: :bad_value, .. }
 expect parse("Fit") == :fit
 expect parse("FIT yes") fails Refusal { code: :bad_command, .. }
 expect parse(" Heading   Sales  Q4  ") == :heading(Heading("Sales  Q4"))
+expect parse("HEADING \u{3000}a\u{3000} ") == :heading(Heading("\u{3000}a"))
+expect parse("HEADING \u{3000} \u{3000}") fails Refusal { code: :bad_command, .. }
+expect parse("HEADING a\t\u{3000}") fails Refusal { code: :bad_text, .. }
 expect parse("HEADINGS a") fails Refusal { code: :bad_command, .. }
 expect parse("HEADING\ta") fails Refusal { code: :bad_text, .. }
 expect parse("HEADING a\u{c}") fails Refusal { code: :bad_text, .. }

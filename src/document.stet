@@ -65,10 +65,15 @@ pub spec fn all_rows(pages: [Page]) -> [List<Char>] { pages.flat_map(page => row
 
 pub spec fn ink_of_rows(rows: [List<Char>]) -> [Char] { rows.flat_map(row => wrap.ink(row)) }
 
-// What a line that was sent has to leave on the paper: all but its spaces, tabs and form feeds.
-pub spec fn ink_of_line(bytes: [u8]) -> [Char] {
-  text = bytes.utf8() else return []
-  chars_of(text).filter(char => char != ' ' and char != '\t' and char != form_feed)
+// What a line that was sent has to leave on the paper: all but its padding, spaces, tabs and form
+// feeds. So an ideographic space has to be kept if any text follows it in its part.
+pub spec fn ink_of_line(bytes: [u8]) -> [Char] { ink_of_parts(parts_of(bytes)) }
+
+spec fn ink_of_parts(parts: [List<u8>]) -> [Char] { parts.flat_map(part => ink_of_part(part)) }
+
+spec fn ink_of_part(part: [u8]) -> [Char] {
+  text = part.utf8() else return []
+  wrap.visible(wrap.unpadded(chars_of(text)))
 }
 
 // The parts of a line between its form feeds.
@@ -77,7 +82,7 @@ pub spec fn parts_of(line: [u8]) -> [List<u8>] { line.parts(form_feed) }
 // A part as it's printed if it isn't wrapped.
 spec fn whole_row(part: [u8]) -> [Char] {
   text = part.utf8() else return []
-  wrap.trimmed(wrap.expanded(chars_of(text)))
+  wrap.trimmed(wrap.expanded(wrap.unpadded(chars_of(text))))
 }
 
 pub spec fn widest_part(parts: [List<u8>]) -> Int {
@@ -175,11 +180,11 @@ pub fn Paginator.add_line(edit self, bytes: [u8]) fails Refusal {
 
   text = accept_line(edit @size, bytes)
   parts = text.split(form_feed).list()
-  proof parts_keep_ink(text, parts)
   var width = 0
   for at, part in parts {
     invariant @page_size == old @page_size and @rows() == (old self).rows() + rows_wrapped()
-    invariant ink_of_rows(@rows()) == ink_of_rows((old self).rows()) + ink_of_parts(parts[..at])
+    invariant ink_of_rows(@rows())
+      == ink_of_rows((old self).rows()) + ink_of_parts(parts_of(bytes)[..at])
     invariant @overflow == old @overflow
     invariant if widest_part(parts_of(bytes)[..at]) <= @page_size.columns {
       width <= @page_size.columns
@@ -190,13 +195,11 @@ pub fn Paginator.add_line(edit self, bytes: [u8]) fails Refusal {
 
     if at > 0 { @end_page() }
 
-    // A form feed with only spaces beside it doesn't leave an empty row.
-    chars = wrap.expand_tabs(part)
-    prove ink_of_parts(parts[..at + 1]) == ink_of_parts(parts[..at]) + wrap.ink(chars)
-    if parts.size > 1 and chars.all(char => char == ' ') {
-      prove wrap.ink(chars) == []
-      continue
-    }
+    // A form feed with only padding beside it doesn't leave an empty row.
+    chars = wrap.expand_tabs(wrap.without_padding(part))
+    prove ink_of_parts(parts_of(bytes)[..at + 1])
+      == ink_of_parts(parts_of(bytes)[..at]) + wrap.ink(chars)
+    if parts.size > 1 and chars.is_empty() { continue }
 
     proof has_no_newline(part)
     rows = wrap.into_rows(chars, @page_size.columns)

@@ -50,7 +50,7 @@ pub fn Draft.add_line(edit self, bytes: [u8]) fails Refusal {
   for at, part in parts {
     invariant columns == document.widest_part(document.parts_of(bytes)[..at])
 
-    columns = max(columns, wrap.columns_needed(wrap.expand_tabs(part)))
+    columns = max(columns, wrap.columns_needed(wrap.expand_tabs(wrap.without_padding(part))))
   }
 
   @line_count += 1

@@ -9,14 +9,16 @@ pub type Heading { pub readonly text: List<Char> }
   claim not @text.has('\n')
 
 pub fn Heading.new(bytes: [u8]) -> Heading fails Refusal {
-  claim if succeeds { bytes.utf8() is some(sent) and result.text == chars_of(sent) }
+  claim if succeeds {
+    bytes.utf8() is some(sent) and result.text == wrap.unpadded(chars_of(sent))
+  }
 
-  text = (bytes.utf8() else fail Refusal(:bad_text, "the heading isn't UTF-8")).char_list()
-  if text.first_where(char => document.is_control(char)) is some(char) {
+  text = bytes.utf8() else fail Refusal(:bad_text, "the heading isn't UTF-8")
+  if text.char_list().first_where(char => document.is_control(char)) is some(char) {
     fail Refusal(:bad_text, "the heading has the control character 0x{Int(char).hex(2)}")
   }
 
-  Heading { text }
+  Heading { text: wrap.without_padding(text).char_list() }
 }
 
 // The rows at the top of one page.

@@ -8,6 +8,32 @@ const emoji_selector = '\u{fe0f}'
 // The widest character takes two columns.
 pub type Columns = Int where it >= 2
 
+// Drops the spaces, tabs and ideographic spaces that follow the text.
+pub fn without_padding(line: Str) -> Str {
+  claim result.chars.remaining() == unpadded(line.chars.remaining())
+
+  var kept = line
+  loop {
+    invariant unpadded(kept.chars.remaining()) == unpadded(line.chars.remaining())
+
+    var shorter = kept
+    last = shorter.next_back() else return kept
+    prove kept.bytes == shorter.bytes + kept[shorter.size..].bytes
+    prove kept[shorter.size..].chars.remaining() == [last]
+    prove kept.chars.remaining() == shorter.chars.remaining() + [last]
+    if last is not ' ' | '\t' | '\u{3000}' { return kept }
+    kept = shorter
+  }
+}
+
+pub spec fn unpadded(chars: [Char]) -> [Char] {
+  claim result.size <= chars.size and result == chars[..result.size]
+  claim result.last() is not some(' ' | '\t' | '\u{3000}')
+
+  is_padded = chars.last() is some(' ' | '\t' | '\u{3000}')
+  if is_padded { unpadded(chars[..chars.size - 1]) } else { chars }
+}
+
 // Replaces each tab with the spaces that reach the next tab stop.
 pub fn expand_tabs(line: Str) -> List<Char> {
   claim result == expanded(line.chars.remaining())

@@ -31,39 +31,6 @@ proof fn has_no_newline(text: Str) {
   decreases text.size
 }
 
-spec fn ink_of_parts(parts: [Str]) -> [Char] {
-  parts.flat_map(part => wrap.visible(chars_of(part)))
-}
-
-proof fn has_no_form_feed(text: Str) {
-  require not text.has(form_feed)
-  claim not chars_of(text).has(form_feed)
-  decreases text.size
-}
-
-proof fn parts_keep_ink(text: Str, parts: [Str]) {
-  require parts == text.parts(form_feed)
-  claim ink_of_parts(parts) == ink_of_line(text)
-  decreases text.size
-
-  if text.find(form_feed) is some(at) {
-    first = text[..at]
-    rest = text[at + 1..]
-    prove text.bytes == first.bytes + ['\u{c}'] + rest.bytes
-    prove chars_of(text) == chars_of(first) + [form_feed] + chars_of(rest)
-    parts_join(first, form_feed, rest)
-    prove parts[0] == first
-    prove ink_of_parts(parts) == wrap.visible(chars_of(first)) + ink_of_parts(parts[1..])
-    has_no_form_feed(first)
-    prove ink_of_line(first) == wrap.visible(chars_of(first))
-    prove ink_of_line(text) == ink_of_line(first) + ink_of_line(rest)
-    parts_keep_ink(rest, parts[1..])
-  } else {
-    has_no_form_feed(text)
-    prove parts == [text]
-  }
-}
-
 pub proof fn holds_one_more(before: Paginator, now: Paginator, lines: [List<u8>], line: [u8]) {
   require before.holds(lines), now.has_added(line, before), now.page_size == before.page_size
   claim now.holds(lines + [line])
