@@ -614,10 +614,18 @@ test "one confirmation prints the quoted job once" with scenarios {
   })
 }
 
+const not_an_option =
+  "ERROR out_of_order expected REQUIRE, PREFER, PAGES, COPIES, FIT, HEADING, DATA or CANCEL\n"
+
+test "an error among a job's options lists HEADING with the others" with scenarios {
+  with_server(() => {
+    expect send_until_closed("PRINTER desk\nQUIT\n") == "OK\n{not_an_option}"
+  })
+}
+
 test "nothing is printed for a CONFIRM that's early, misspelled or cut off" with scenarios {
   with_server(() => {
-    expect send_until_closed("PRINTER desk\nCONFIRM\nDATA\na\n.\n")
-      == "OK\nERROR out_of_order expected REQUIRE, PREFER, PAGES, COPIES, FIT, DATA or CANCEL\n"
+    expect send_until_closed("PRINTER desk\nCONFIRM\nDATA\na\n.\n") == "OK\n{not_an_option}"
     job = "PRINTER desk\nDATA\na\n.\n"
     for line in ["", "YES", "CONFIRMED", "CONFIRM no"] {
       expect send_until_closed("{job}{line}\n").ends_with(
