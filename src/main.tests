@@ -2,6 +2,7 @@
 import net
 import tasks
 import server/scenarios { checkpoint, send_sigterm, wait, write_bytes }
+import ./command { Command }
 import ./model
 import ./refusal { Code }
 
@@ -620,6 +621,35 @@ const not_an_option =
 test "an error among a job's options lists HEADING with the others" with scenarios {
   with_server(() => {
     expect send_until_closed("PRINTER desk\nQUIT\n") == "OK\n{not_an_option}"
+  })
+}
+
+// A line with the same kind of command. A new kind doesn't compile until it's listed here.
+table line_like(given: Command) -> Str {
+  :list_printers => "PRINTERS"
+  :printer(_)    => "PRINTER desk"
+  :required(_)   => "REQUIRE paper=a4"
+  :preferred(_)  => "PREFER paper=a4"
+  :pages(_)      => "PAGES 1"
+  :copies(_)     => "COPIES 2"
+  :fit           => "FIT"
+  :heading(_)    => "HEADING Sales"
+  :document      => "DATA"
+  :confirm       => "CONFIRM"
+  :cancel        => "CANCEL"
+  :quit          => "QUIT"
+}
+
+test "an error names a command as expected exactly when it would have been taken" (given: Command)
+    with scenarios {
+  (start, mistake) =
+    each(("", "CANCEL"), ("PRINTER desk\n", "QUIT"), ("PRINTER desk\nDATA\na\n.\n", "QUIT"))
+  line = line_like(given)
+  with_server(() => {
+    (_, list) = send_until_closed("{start}{mistake}\n").cut_text("ERROR out_of_order expected ")
+    names = (list else panic("the mistake was taken")).replace(",", "")
+    is_taken = not send("a", "{start}{line}\n").contains("ERROR")
+    expect names.words().has(line.cut(' ').0) == is_taken
   })
 }
 
