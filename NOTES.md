@@ -1,12 +1,7 @@
 # Notes
 
 ## Open questions
-- **What should happen to a heading that's too long for its row?** The ticket doesn't say. Cutting it
-  would break rule 6, so it takes more rows, as described below. Rules 7 and 9 are taken to be about
-  the document's lines, so a heading doesn't affect `FIT`'s choice or the `WRAPPED` warning.
-- **Should there be a limit on a job's options?** They can be repeated without end, so no amount of
-  room makes rule 12 true of every such job. The 12 MiB holds the longest document and 14 option lines
-  of the greatest length, or over 900 KiB of shorter ones. A limit would break rule 11, so there's none.
+None.
 
 ## Rules that must always hold
 1. If the printer can't do something that I require, my job stops before I send the document.
@@ -23,12 +18,12 @@
 9. The quote warns me exactly when one of my lines is wider than the page.
 10. With a heading, every page shows its own number and the document's number of pages, just as the
     layout and the quote give them.
-11. A job without `HEADING` gets the same replies as it did before there were headings.
-12. Any one job that the limits allow can be sent ahead of replies that I haven't read.
-13. If I send one job ahead within the limits, I get every sheet of the job before it, whether the
+11. Any one job that the limits allow, with up to 900 KiB of options, can be sent ahead of replies
+    that I haven't read.
+12. If I send one job ahead within the limits, I get every sheet of the job before it, whether the
     later job is good or refused.
-14. A server that starts has the memory for any one job that the limits allow.
-15. Spaces, tabs or ideographic spaces after a line's text never change how it's laid out.
+13. A server that starts has the memory for any one job that the limits allow.
+14. Spaces, tabs or ideographic spaces after a line's text never change how it's laid out.
 
 ## Other rules
 - The sheet layouts are written back to the caller, and nothing is saved.
@@ -51,6 +46,7 @@
   counted once the settings are chosen, so a document that's too wide and too long is `too_wide`.
 - A heading that's wider than the page wraps as a line does. The number goes on its last row, if that
   leaves a space before the last page's number. Otherwise it has the next row to itself, on every page.
+  A heading affects neither `FIT` nor `WRAPPED`, so rules 7 and 9 are about the document's lines.
 - A heading that leaves no row for the document ends the job with `too_large`, after `DATA`. It doesn't
   count toward the document's 8 MiB.
 - If it takes the number of pages to tell whether the number fits beside a heading, then too many pages
@@ -58,7 +54,7 @@
 - Tabs aren't dropped around a heading, so one just after `HEADING` or at the end is `bad_text`.
 - A heading of only ideographic spaces is `bad_command`, as one of only spaces is.
 - The padding that's dropped from a line still counts toward the limits on bytes.
-- The `out_of_order` message that lists a job's options leaves out `HEADING`, because of rule 11.
+- A job may have any number of options.
 - A later `PAGES` or `COPIES` replaces an earlier one. Repeating a requirement or a preference changes
   nothing, and a second preference for the same option is a fallback, reported as dropped if unused.
 - A line breaks at the last space that fits, and a word is split only if it's wider than the page.

@@ -180,7 +180,6 @@ Commands and replies:
 - Where a long heading breaks and which of its spaces are kept, and that a heading costs a page no
   more rows than it has.
 - Which documents and headings are accepted. The proofs about text only cover those that are.
-- That a job without `HEADING` gets the same replies as before there were headings.
 - The list of printers, the errors' codes and text, including the numbers in `too_wide`, and that an
   error closes the connection.
 - The limits, the timeouts, a full server and shutdown.

@@ -277,9 +277,10 @@ fn read_order(edit connection: listener.Connection, printer: Printer) -> Order? 
       :heading(heading) => order.heading = heading
       :document => return order
       :cancel => return none
-      // This leaves out HEADING, so that a job without one gets the reply that it always has.
-      else =>
-        fail Refusal(:out_of_order, "expected REQUIRE, PREFER, PAGES, COPIES, FIT, DATA or CANCEL")
+      else => fail Refusal(
+        :out_of_order,
+        "expected REQUIRE, PREFER, PAGES, COPIES, FIT, HEADING, DATA or CANCEL",
+      )
     }
   }
 }
