@@ -71,7 +71,8 @@ None.
 - Pages keep their numbers from the whole document. Each copy starts on a new sheet, and its blanks
   come at the end.
 - Staples and holes don't move the text, and there's no limit on how many sheets they go through.
-- A caller that reads its sheets at under about 1 KB a second looks as if it has stopped, and is cut off.
+- A caller that reads its sheets at under about 200 bytes a second looks as if it has stopped, and is
+  cut off. The rate depends on the network's buffers.
 - The server takes one connection for each 72 MiB of its memory, and tells further callers `busy`,
   whatever their address.
 - A job that isn't confirmed is forgotten when its connection ends. A shutdown gives a job that's

@@ -7,6 +7,9 @@ back to the caller, and nothing is saved. There's no sign-in, so listen on a net
     stet build
     tmp/main --listen 127.0.0.1:9100
 
+The server needs 72 MiB of memory, which holds any one job that the limits allow. With less, whether
+from the machine or from `STET_MEMORY`, it says so on standard error and exits with 1.
+
 From bash, this prints three pages as a booklet (`\f` is a form feed):
 
     exec 3<>/dev/tcp/127.0.0.1/9100
@@ -98,6 +101,9 @@ step 2 leaves nothing, the reply to the closing dot names the first of the wides
 page of step 1, as in `ERROR too_wide line 2 needs 214 columns, and at most 213 fit`. Page numbers,
 `PAGES`, the limit on pages and the sheet count all go by the settings that were chosen.
 
+`FIT` goes by width alone. It may choose a page with fewer rows, which can split a report's own pages
+or take the job over 10,000 of them.
+
 With `HEADING`, which also holds for that job alone, each page starts with the text at the left and a
 number such as `Page 3 of 12` that ends in the last column. An empty row follows, so the page holds
 two fewer of the document's rows. The numbers go by the whole document, and the blanks that fill out
@@ -106,10 +112,19 @@ ideographic spaces after it. It can't have a tab, a form feed or anything that a
 later heading replaces an earlier one. One that's too long for its row takes more rows, and is refused
 as `too_large` if it leaves none.
 
-A caller that's silent for a minute is cut off, and so is one that leaves the replies unread for that
-long. It may send 12 MiB beyond a reply that it hasn't read, which is room for one more job with any
+A caller may send 12 MiB beyond a reply that it hasn't read, which is room for one more job with any
 document and 900 KiB of options. A script with more than that has to read as it sends, or use a
-connection for each job.
+connection for each job. Replies may wait unread for six minutes: five to send the next job, and one
+to start reading. After that the caller is cut off.
+
+So is a caller that's silent for a minute while the server waits for its input. That minute starts
+once the last reply is handed to the network, so it can run out while a slow reader is still working
+through its sheets. Its next job then gets `ERROR timeout`.
+
+If a job that was sent ahead is refused, the caller gets every earlier reply and then the `ERROR`. That
+holds while it stays within the 12 MiB, finishes sending within five minutes, and is never silent for a
+minute. What follows the refused line is discarded. A caller that's reading gets the `ERROR` and the
+end of the replies at once.
 
 The error codes are `bad_command`, `bad_value`, `out_of_order`, `unsupported`, `conflict`,
 `bad_text`, `no_pages`, `too_large`, `too_wide`, `timeout`, `busy` and `shutting_down`.
@@ -118,8 +133,8 @@ The error codes are `bad_command`, `bad_value`, `out_of_order`, `unsupported`, `
 
 The proofs start from the commands once they're parsed, and from the document's lines as they're
 read. They end at the text that's handed to the connection, so **they don't show that a reply
-arrives**. If the connection is reset, sheets that were sent can be lost with no `ERROR`, as REVIEWS.md
-shows. Every width below goes by the server's own count of columns.
+arrives**, which is only tested. A caller that's cut off can lose sheets that were sent, with no
+`ERROR`. Every width below goes by the server's own count of columns.
 
 Settings:
 
@@ -138,6 +153,7 @@ Pages:
   endings, once and in order.
 - With `FIT`, or if no line is wider than the page, nothing is wrapped. Each line is one row, with tabs
   expanded and padding dropped. A line with form feeds has a row for each piece that isn't blank.
+- Padding adds nothing to a line's width, either for `FIT` or for `WRAPPED`.
 - A page has room for as many columns and rows as fit inside the margins, for the agreed paper, pitch,
   orientation and fold. Its text stays inside that room, heading and all.
 - With `HEADING`, each page starts with all of the heading's text, apart from its spaces and padding.
@@ -183,7 +199,13 @@ Commands and replies:
 - The list of printers, the errors' codes and text, including the numbers in `too_wide`, and that an
   error closes the connection.
 - The limits, the timeouts, a full server and shutdown.
+- That an `out_of_order` error lists just the commands that would have been taken.
 - Sending ahead. One test works out the longest job from the limits, and test/run.py sends it.
+- That a job's sheets all arrive when another is sent ahead, good or refused. A test tries every error
+  that input can earn, at generated paces. test/ahead.py tries some on real sockets, and slow/minutes.py,
+  which is run by hand, takes the time limits to their ends there.
+- That a server has the memory for the jobs that it takes. test/memory.py sends the heaviest that we
+  know of to servers of several sizes.
 
 src/model.tests is a slow, plain version of the server, written from this page and NOTES.md. Tests
 compare the server with it on generated documents and jobs, and on every pair of choices for each
