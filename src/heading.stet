@@ -45,11 +45,9 @@ pub fn Heading.rows(self, columns: Columns, number: Size, page_count: Size) -> L
   spec wrapped = rows
   last = rows.remove(rows.size - 1)
   prove wrapped == rows + [last]
-  prove document.ink_of_rows(rows) + wrap.ink(last) == wrap.ink(@text)
   label = page_label(number, page_count)
   gap = Size(columns - wrap.columns_needed(last) - label.size)
   prove wrap.ink(List.filled(gap, ' ')) == []
-  prove wrap.ink(last + List.filled(gap, ' ') + label) == wrap.ink(last) + wrap.ink(label)
   proof wrap.spaces_add_width(last, gap)
   proof ascii_adds_width(last + List.filled(gap, ' '), label)
   proof if number <= page_count { label_grows(number, page_count, page_count, page_count) }

@@ -20,7 +20,6 @@ pub fn without_padding(line: Str) -> Str {
     last = shorter.next_back() else return kept
     prove kept.bytes == shorter.bytes + kept[shorter.size..].bytes
     prove kept[shorter.size..].chars.remaining() == [last]
-    prove kept.chars.remaining() == shorter.chars.remaining() + [last]
     if last is not ' ' | '\t' | '\u{3000}' { return kept }
     kept = shorter
   }
