@@ -51,13 +51,15 @@ without a line that was refused. Otherwise a connection can run one job after an
 | | `QUIT` | Closes the connection. |
 | In a job | `REQUIRE option=value` | Is refused at once if the printer can't do it along with the earlier requirements. |
 | | `PREFER option=value` | Is granted if it fits with the requirements and the earlier preferences that were granted. |
-| | `PAGES 1-3,7,10-` | Selects pages of the wrapped document. The default is all of them. |
+| | `PAGES 1-3,7,10-` | Selects pages of the wrapped document, which print in their own order and once each. The default is all of them. |
 | | `COPIES n` | Asks for 1 to 999 collated copies. |
 | | `FIT` | Has the settings chosen so that no line is wrapped, as described below. |
 | | `HEADING text` | Starts each page with the text and the page's number, as described below. |
 | | `DATA` | Is followed by the document and a line with only `.`, and replies with the quote. Double the dot that starts any other line. |
 | | `CANCEL` | Ends the job. |
 | After the quote | `CONFIRM` or `CANCEL` | Sends the sheets, or doesn't, and ends the job. |
+
+A job may have any number of options, and a later `PAGES` or `COPIES` replaces an earlier one.
 
 The first value of each option is its default:
 
@@ -71,9 +73,9 @@ A preference is `DROPPED` as `unsupported` if the printer never offers it, or el
 A booklet's sheets come outermost first, and fold with `FRONT` on the outside. A job is complete
 only when `OK printed` arrives.
 
-The document is UTF-8, with no control characters but tabs and form feeds. It may have 8 MiB (a tab
-counts as 8 bytes) and 10,000 pages, and take five minutes to arrive. A line may have 64 KiB as it's
-sent.
+The document is UTF-8, with no control characters but tabs and form feeds. It may have 8 MiB and
+10,000 pages, and take five minutes to arrive. Toward the 8 MiB a tab counts as 8 bytes, padding counts
+though it's dropped, and a heading doesn't count. A line may have 64 KiB as it's sent.
 
 Text is set inside half-inch margins. A pitch of 12, 15 or 20 is that many columns to the inch, with
 6, 8 or 10 rows. So at pitch 12 an A4 page has 87 columns and 64 rows, or 58 and 43 in a booklet.
@@ -86,7 +88,8 @@ a place to break.
 A line's width is its columns, with tabs expanded and padding dropped, and a line with form feeds is
 as wide as its widest piece. If any line is wider than the page, the quote has a line such as
 `WRAPPED 300 WIDEST 132 COLUMNS 87` just before `PAGES`. That's how many lines are too wide, the
-greatest width, and the page's columns. The whole document counts, whatever `PAGES` selects.
+greatest width, and the page's columns. A line with form feeds counts once, and the whole document
+counts, whatever `PAGES` selects.
 
 With `FIT`, which holds for that job alone, the settings are chosen once the document has arrived:
 
