@@ -15,20 +15,57 @@ fn send(connection: Str, text: Str) -> Text {
   write_bytes(connection, text, 1s).bytes().utf8_lossy()
 }
 
-// Sends text on a new connection, which the server has to close, and returns all of its replies.
-fn send_until_closed(text: Str) -> Text {
-  reply = write_bytes("last", text, 1s)
+// Sends text on a connection that the server then has to close, and returns all of its replies.
+fn send_until_closed(text: Str, connection: Str = "last") -> Text {
+  reply = write_bytes(connection, text, 1s)
   expect reply.is_closed()
-  scenarios.close("last")
+  scenarios.close(connection)
   reply.bytes().utf8_lossy()
 }
 
-const go_ahead = "OK send the document, and then a line with only a dot\n"
-
-// A document whose pages say p1, p2 and so on, with its closing dot.
-fn numbered_pages(count: Size) -> Text {
-  List.filled_by(count, at => "p{at + 1}\u{c}\n").join("") + ".\n"
+data JobReplies {
+  quote: Text,        // the reply to the closing dot, which may be an error
+  sheets: Text = "",  // the reply to CONFIRM
 }
+
+// Runs a job on a new connection, and confirms it once it's quoted. Each option has to be taken.
+// The body comes without its closing dot.
+fn run_job(printer: Str, options: Str, body: Str, connection: Str = "job") -> JobReplies {
+  reply = write_bytes(connection, "PRINTER {printer}\n{options}DATA\n{body}.\n", 1s)
+  replies = reply.bytes().utf8_lossy()
+  before_quote = "OK\n".repeat(options.count("\n") + 1) + go_ahead
+  expect replies.starts_with(before_quote)
+  quote = replies.trim_prefix(before_quote)
+  if quote.starts_with("ERROR ") {
+    expect reply.is_closed()
+    scenarios.close(connection)
+    return JobReplies { quote }
+  }
+
+  rest = send_until_closed("CONFIRM\nQUIT\n", connection)
+  expect rest.ends_with("OK bye\n")
+  JobReplies { quote, sheets: rest.trim_suffix("OK bye\n") }
+}
+
+// Confirms a job of 5,000 sheets, and stops reading partway through them.
+fn start_long_print(connection: Str) {
+  _ = send(connection, "PRINTER desk\nCOPIES 50\nDATA\n{numbered_pages(100)}.\n")
+  expect not write_bytes(connection, "CONFIRM\n", 0s).bytes().contains("OK printed")
+}
+
+const go_ahead = "OK send the document, and then a line with only a dot\n"
+const not_between_jobs = "ERROR out_of_order expected PRINTERS, PRINTER or QUIT\n"
+const not_after_quote = "ERROR out_of_order expected CONFIRM or CANCEL\n"
+const too_many_pages = "ERROR too_large the document is over 10000 pages\n"
+const timed_out = "ERROR timeout waited too long for input\n"
+
+fn xs(count: Size) -> Text { "x".repeat(count) }
+
+// A document whose pages say p1, p2 and so on.
+fn numbered_pages(count: Size) -> Text { List.filled_by(count, at => "p{at + 1}\u{c}\n").join("") }
+
+// A document of 300 lines of 132 columns.
+fn wide_table() -> Text { "{xs(132)}\n".repeat(300) }
 
 test "lists the printers" with scenarios {
   with_server(() => {
@@ -47,7 +84,7 @@ test "nothing runs after a bad line" with scenarios {
   with_server(() => {
     expect send_until_closed("HELLO\nPRINTERS\n")
       == "ERROR bad_command unknown command, or wrong number of arguments\n"
-    expect send_until_closed("x".repeat(65_537) + "\nPRINTERS\n")
+    expect send_until_closed(xs(65_537) + "\nPRINTERS\n")
       == "ERROR too_large a line is over 65536 bytes\n"
   })
 }
@@ -78,8 +115,7 @@ test "options belong to one job" with scenarios {
   with_server(() => {
     expect send("a", "PRINTER desk\nREQUIRE paper=a4\nCANCEL\n") == "OK\nOK\nOK canceled\n"
     expect send("a", "PRINTER desk\nREQUIRE paper=letter\n") == "OK\nOK\n"
-    expect send_until_closed("REQUIRE paper=a4\n")
-      == "ERROR out_of_order expected PRINTERS, PRINTER or QUIT\n"
+    expect send_until_closed("REQUIRE paper=a4\n") == not_between_jobs
   })
 }
 
@@ -88,7 +124,7 @@ test "quotes the settings, the dropped preferences and the sheets" with scenario
     expect send("a", "PRINTER office\nPREFER paper=a3\nPREFER staple=yes\n") == "OK\nOK\nOK\n"
     expect send("a", "PREFER paper=letter\nREQUIRE sides=booklet\n") == "OK\nOK\n"
     expect send("a", "PAGES 2-3,5-\nCOPIES 3\nDATA\n") == "OK\nOK\n" + go_ahead
-    expect send("a", numbered_pages(7)) == """
+    expect send("a", "{numbered_pages(7)}.\n") == """
       SETTINGS paper=letter sides=booklet staple=no punch=no orientation=portrait pitch=12
       DROPPED paper=a3 unsupported
       DROPPED staple=yes conflict
@@ -128,7 +164,7 @@ test "a requirement holds against any preference, and against a later requiremen
 
 test "a later PAGES or COPIES replaces an earlier one" with scenarios {
   with_server(() => {
-    expect printed("a", "PAGES 1-2\nCOPIES 3\nPAGES 3\nCOPIES 1\n", numbered_pages(4))
+    expect run_job("press", "PAGES 1-2\nCOPIES 3\nPAGES 3\nCOPIES 1\n", numbered_pages(4)).sheets
       == "SHEET 1 COPY 1\nFRONT PAGE 3\n|p3\nOK printed sheets=1\n"
   })
 }
@@ -136,22 +172,11 @@ test "a later PAGES or COPIES replaces an earlier one" with scenarios {
 test "the text is wrapped for the page that was agreed" with scenarios {
   with_server(() => {
     // These fill one flat page, and take two rows each on the half-size pages of a booklet.
-    body = "DATA\n" + "{"x".repeat(87)}\n".repeat(64) + ".\n"
+    body = "DATA\n" + "{xs(87)}\n".repeat(64) + ".\n"
     expect send("a", "PRINTER press\n" + body).ends_with("PAGES 1 OF 1\nOK quote sheets=1\n")
     expect send("b", "PRINTER press\nPREFER sides=booklet\n" + body)
       .ends_with("PAGES 3 OF 3\nOK quote sheets=1\n")
   })
-}
-
-// 300 lines of 132 columns, with the closing dot.
-fn wide_table() -> Text { "{"x".repeat(132)}\n".repeat(300) + ".\n" }
-
-// Runs a job on a new connection, and returns the reply to its closing dot.
-fn quote(printer: Str, options: Str, body: Str) -> Text {
-  replies = send_until_closed("PRINTER {printer}\n{options}DATA\n{body}CANCEL\nQUIT\n")
-  (before, after) = replies.cut_text(go_ahead)
-  expect before == "OK\n".repeat(options.count("\n") + 1)
-  (after else "").trim_suffix("OK canceled\nOK bye\n")
 }
 
 const wrapped_table_quote = """
@@ -164,8 +189,8 @@ const wrapped_table_quote = """
 
 test "the quote warns of lines that are wider than the page" with scenarios {
   with_server(() => {
-    expect quote("office", "", wide_table()) == wrapped_table_quote
-    expect quote("office", "REQUIRE pitch=20\n", wide_table()) == """
+    expect run_job("office", "", wide_table()).quote == wrapped_table_quote
+    expect run_job("office", "REQUIRE pitch=20\n", wide_table()).quote == """
       SETTINGS paper=a4 sides=one staple=no punch=no orientation=portrait pitch=20
       PAGES 3 OF 3
       OK quote sheets=3
@@ -177,8 +202,8 @@ test "the quote warns of lines that are wider than the page" with scenarios {
 test "the warning covers pages that aren't selected, and follows the dropped preferences"
     with scenarios {
   with_server(() => {
-    body = ".{".".repeat(87)}\u{c}\n{"x".repeat(88)}\n.\n"
-    expect quote("desk", "PAGES 1\nPREFER pitch=20\n", body) == """
+    body = ".{".".repeat(87)}\u{c}\n{xs(88)}\n"
+    expect run_job("desk", "PAGES 1\nPREFER pitch=20\n", body).quote == """
       SETTINGS paper=a4 sides=one staple=no punch=no orientation=portrait pitch=12
       DROPPED pitch=20 unsupported
       WRAPPED 1 WIDEST 88 COLUMNS 87
@@ -189,13 +214,11 @@ test "the warning covers pages that aren't selected, and follows the dropped pre
   })
 }
 
-fn xs(count: Size) -> Text { "x".repeat(count) }
-
 test "FIT keeps a table's lines whole, for that job alone" with scenarios {
   with_server(() => {
     options = "FIT\nREQUIRE sides=two\nPAGES 2-\nfit\nCOPIES 2\n"
     expect send("a", "PRINTER office\n{options}DATA\n") == "OK\n".repeat(6) + go_ahead
-    expect send("a", wide_table()) == """
+    expect send("a", "{wide_table()}.\n") == """
       SETTINGS paper=a4 sides=two staple=no punch=no orientation=landscape pitch=15
       PAGES 5 OF 6
       OK quote sheets=6
@@ -215,7 +238,7 @@ test "FIT keeps a table's lines whole, for that job alone" with scenarios {
     }
 
     expect send("a", "CONFIRM\n") == sheets + "OK printed sheets=6\n"
-    expect send("a", "PRINTER office\nDATA\n" + wide_table())
+    expect send("a", "PRINTER office\nDATA\n{wide_table()}.\n")
       == "OK\n" + go_ahead + wrapped_table_quote
   })
 }
@@ -223,7 +246,7 @@ test "FIT keeps a table's lines whole, for that job alone" with scenarios {
 test "FIT grants the preferences that leave the page wide enough" with scenarios {
   with_server(() => {
     options = "PREFER sides=booklet\nPREFER orientation=portrait\nPREFER pitch=15\nFIT\n"
-    expect quote("office", options, wide_table()) == """
+    expect run_job("office", options, wide_table()).quote == """
       SETTINGS paper=a4 sides=one staple=no punch=no orientation=portrait pitch=20
       DROPPED sides=booklet too_narrow
       DROPPED pitch=15 conflict
@@ -232,11 +255,11 @@ test "FIT grants the preferences that leave the page wide enough" with scenarios
 
       """
     papers = "PREFER paper=a4\nPREFER paper=a3\nFIT\n"
-    expect quote("press", papers, "{xs(213)}\n.\n").lines()[..2] == [
+    expect run_job("press", papers, "{xs(213)}\n").quote.lines()[..2] == [
       "SETTINGS paper=a4 sides=one staple=no punch=no orientation=landscape pitch=20",
       "DROPPED paper=a3 conflict",
     ]
-    expect quote("press", papers, "{xs(214)}\n.\n").lines()[..2] == [
+    expect run_job("press", papers, "{xs(214)}\n").quote.lines()[..2] == [
       "SETTINGS paper=a3 sides=one staple=no punch=no orientation=landscape pitch=15",
       "DROPPED paper=a4 too_narrow",
     ]
@@ -245,27 +268,27 @@ test "FIT grants the preferences that leave the page wide enough" with scenarios
 
 test "FIT refuses a document that's too wide, even on a page that isn't selected" with scenarios {
   with_server(() => {
-    expect quote("office", "FIT\nREQUIRE sides=booklet\n", wide_table())
+    expect run_job("office", "FIT\nREQUIRE sides=booklet\n", wide_table()).quote
       == "ERROR too_wide line 1 needs 132 columns, and at most 96 fit\n"
-    expect quote("press", "FIT\nPAGES 1\n", "Title\u{c}\n{xs(214)}\n{xs(214)}\n.\n")
+    expect run_job("press", "FIT\nPAGES 1\n", "Title\u{c}\n{xs(214)}\n{xs(214)}\n").quote
       == "ERROR too_wide line 2 needs 214 columns, and at most 213 fit\n"
   })
 }
 
 test "FIT measures a line as it's printed" with scenarios {
   with_server(() => {
-    expect quote("desk", "FIT\n", "{xs(87)}{" ".repeat(50)}\n{xs(80)}\u{c}{xs(80)}\n.\n")
+    expect run_job("desk", "FIT\n", "{xs(87)}{" ".repeat(50)}\n{xs(80)}\u{c}{xs(80)}\n").quote
       .ends_with("orientation=portrait pitch=12\nPAGES 2 OF 2\nOK quote sheets=2\n")
-    expect quote("desk", "FIT\n", "..{xs(86)}\r\n.\n").contains("portrait pitch=12\nPAGES")
+    expect run_job("desk", "FIT\n", "..{xs(86)}\r\n").quote.contains("portrait pitch=12\nPAGES")
     for line in ["\t".repeat(11) + "x", "漢".repeat(44)] {
-      expect quote("desk", "FIT\n", "{line}\n.\n").contains("landscape pitch=12\nPAGES")
+      expect run_job("desk", "FIT\n", "{line}\n").quote.contains("landscape pitch=12\nPAGES")
     }
   })
 }
 
 test "FIT puts off no refusal that doesn't depend on the settings" with scenarios {
   with_server(() => {
-    expect send_until_closed("FIT\n") == "ERROR out_of_order expected PRINTERS, PRINTER or QUIT\n"
+    expect send_until_closed("FIT\n") == not_between_jobs
     expect send_until_closed(
       "PRINTER press\nFIT\nREQUIRE sides=booklet\nREQUIRE orientation=landscape\n"
     ) == "OK\nOK\nOK\nERROR conflict press can't combine orientation=landscape with sides=booklet\n"
@@ -277,59 +300,46 @@ test "FIT puts off no refusal that doesn't depend on the settings" with scenario
 test "too many pages end a job at once, or with FIT at the closing dot" with scenarios {
   with_server(() => {
     feeds = "\u{c}".repeat(10_001) + "\n"
-    too_large = "ERROR too_large the document is over 10000 pages\n"
-    expect send_until_closed("PRINTER desk\nDATA\n{feeds}") == "OK\n" + go_ahead + too_large
-    expect quote("desk", "FIT\n", "{feeds}.\n") == too_large
-    expect quote("desk", "FIT\n", "{feeds}{xs(161)}\n.\n")
+    expect send_until_closed("PRINTER desk\nDATA\n{feeds}") == "OK\n" + go_ahead + too_many_pages
+    expect run_job("desk", "FIT\n", feeds).quote == too_many_pages
+    expect run_job("desk", "FIT\n", "{feeds}{xs(161)}\n").quote
       == "ERROR too_wide line 2 needs 161 columns, and at most 160 fit\n"
-    expect quote("desk", "FIT\n", ".\n") == "ERROR no_pages nothing is selected from 0 pages\n"
+    expect run_job("desk", "FIT\n", "").quote == "ERROR no_pages nothing is selected from 0 pages\n"
   })
 }
 
-// Every portrait page that some printer can make at pitch 12: the printer, its options, and the
-// columns and rows.
-const page_sizes: List<(Text, Text, Text, Size, Size)> = [
-  ("desk", "a4", "one", 87, 64),
-  ("office", "a4", "booklet", 58, 43),
-  ("office", "a5", "two", 57, 43),
-  ("desk", "letter", "one", 90, 60),
-  ("press", "letter", "booklet", 54, 45),
-  ("office", "legal", "two", 90, 78),
-  ("office", "legal", "booklet", 72, 45),
-  ("press", "a3", "one", 128, 93),
-  ("press", "a3", "booklet", 87, 64),
-  ("press", "tabloid", "two", 120, 96),
-  ("press", "tabloid", "booklet", 90, 60),
+// The printer, paper, sides, orientation and pitch, and then the page's columns and rows.
+const page_sizes: List<(Text, Text, Text, Text, Int, Size, Size)> = [
+  // These are all the portrait pages that some printer can make at pitch 12.
+  ("desk", "a4", "one", "portrait", 12, 87, 64),
+  ("office", "a4", "booklet", "portrait", 12, 58, 43),
+  ("office", "a5", "two", "portrait", 12, 57, 43),
+  ("desk", "letter", "one", "portrait", 12, 90, 60),
+  ("press", "letter", "booklet", "portrait", 12, 54, 45),
+  ("office", "legal", "two", "portrait", 12, 90, 78),
+  ("office", "legal", "booklet", "portrait", 12, 72, 45),
+  ("press", "a3", "one", "portrait", 12, 128, 93),
+  ("press", "a3", "booklet", "portrait", 12, 87, 64),
+  ("press", "tabloid", "two", "portrait", 12, 120, 96),
+  ("press", "tabloid", "booklet", "portrait", 12, 90, 60),
+
+  // These are turned, or set in smaller type.
+  ("press", "a4", "one", "landscape", 12, 128, 43),
+  ("press", "a4", "one", "portrait", 15, 109, 85),
+  ("press", "a4", "one", "landscape", 20, 213, 72),
+  ("press", "letter", "one", "landscape", 15, 150, 60),
+  ("press", "tabloid", "one", "portrait", 20, 200, 160),
 ]
 
 test "the text fills each kind of page to its edges, and no further" with scenarios {
   with_server(() => {
-    for (printer, paper, sides, columns, rows) in page_sizes {
-      options = "PRINTER {printer}\nREQUIRE paper={paper}\nPREFER sides={sides}\nPAGES 1\n"
-      word = "x".repeat(columns * rows + 1)
-      replies = send_until_closed("{options}DATA\n{word}\n.\nCONFIRM\nQUIT\n").lines()
-      expect replies.has("PAGES 1 OF 2")
-      expect replies.filter(line => line.starts_with("|")).map(row => row.size - 1)
-        == List.filled(rows, columns)
-    }
-  })
-}
-
-test "the text fills a page that's turned, or set in smaller type" with scenarios {
-  with_server(() => {
-    for (paper, orientation, pitch, columns, rows) in [
-      ("a4", "landscape", 12, 128, 43),
-      ("a4", "portrait", 15, 109, 85),
-      ("a4", "landscape", 20, 213, 72),
-      ("letter", "landscape", 15, 150, 60),
-      ("tabloid", "portrait", 20, 200, 160),
-    ] {
-      options = "REQUIRE paper={paper}\nPREFER orientation={orientation}\nREQUIRE pitch={pitch}\n"
-      word = "x".repeat(columns * rows + 1)
-      replies =
-        send_until_closed("PRINTER press\n{options}PAGES 1\nDATA\n{word}\n.\nCONFIRM\nQUIT\n")
-      expect replies.contains(" orientation={orientation} pitch={pitch}\n")
-      expect replies.lines().filter(line => line.starts_with("|")).map(row => row.size - 1)
+    for (printer, paper, sides, orientation, pitch, columns, rows) in page_sizes {
+      options = "REQUIRE paper={paper}\nPREFER sides={sides}\n"
+        + "PREFER orientation={orientation}\nREQUIRE pitch={pitch}\nPAGES 1\n"
+      job = run_job(printer, options, "{xs(columns * rows + 1)}\n")
+      expect job.quote.contains(" orientation={orientation} pitch={pitch}\n")
+      expect job.quote.lines().has("PAGES 1 OF 2")
+      expect job.sheets.lines().filter(line => line.starts_with("|")).map(row => row.size - 1)
         == List.filled(rows, columns)
     }
   })
@@ -339,7 +349,7 @@ test "a job with nothing to print is refused" with scenarios {
   with_server(() => {
     expect send_until_closed("PRINTER desk\nDATA\n.\n")
       == "OK\n{go_ahead}ERROR no_pages nothing is selected from 0 pages\n"
-    expect send_until_closed("PRINTER desk\nPAGES 3-\nDATA\n" + numbered_pages(2))
+    expect send_until_closed("PRINTER desk\nPAGES 3-\nDATA\n{numbered_pages(2)}.\n")
       == "OK\nOK\n{go_ahead}ERROR no_pages nothing is selected from 2 pages\n"
   })
 }
@@ -353,7 +363,7 @@ test "the rest of a refused document isn't run as commands" with scenarios {
 
 test "a line that's too long refuses the whole document" with scenarios {
   with_server(() => {
-    expect send_until_closed("PRINTER desk\nDATA\na\n{"x".repeat(65_537)}\n.\nCONFIRM\n")
+    expect send_until_closed("PRINTER desk\nDATA\na\n{xs(65_537)}\n.\nCONFIRM\n")
       == "OK\n{go_ahead}ERROR too_large a line is over 65536 bytes\n"
   })
 }
@@ -366,19 +376,13 @@ test "a document that trickles in gets five minutes" with scenarios {
       wait(50s)
     }
 
-    expect send("a", "") == "ERROR timeout waited too long for input\n"
+    expect send("a", "") == timed_out
   })
-}
-
-// Runs a job on the named connection, and returns the reply to CONFIRM.
-fn printed(connection: Str, options: Str, body: Str) -> Text {
-  expect send(connection, "PRINTER press\n{options}DATA\n{body}").contains("\nOK quote ")
-  send(connection, "CONFIRM\n")
 }
 
 test "prints a booklet" with scenarios {
   with_server(() => {
-    expect printed("a", "REQUIRE sides=booklet\nPAGES 2-\n", numbered_pages(6)) == """
+    expect run_job("press", "REQUIRE sides=booklet\nPAGES 2-\n", numbered_pages(6)).sheets == """
       SHEET 1 COPY 1
       FRONT LEFT BLANK
       FRONT RIGHT PAGE 2
@@ -402,7 +406,7 @@ test "prints a booklet" with scenarios {
 
 test "each two-sided copy starts on a new sheet" with scenarios {
   with_server(() => {
-    expect printed("a", "PREFER sides=two\nCOPIES 2\n", "\u{c}\u{c}end\n.\n") == """
+    expect run_job("press", "PREFER sides=two\nCOPIES 2\n", "\u{c}\u{c}end\n").sheets == """
       SHEET 1 COPY 1
       FRONT PAGE 1
       BACK PAGE 2
@@ -423,14 +427,6 @@ test "each two-sided copy starts on a new sheet" with scenarios {
   })
 }
 
-// Confirms a job on office, and returns its replies from the quote's count of pages to its last
-// sheet.
-fn pages_and_sheets(options: Str, body: Str) -> Text {
-  replies = send_until_closed("PRINTER office\n{options}DATA\n{body}.\nCONFIRM\nQUIT\n")
-  expect replies.starts_with("OK\n".repeat(options.count("\n") + 1) + go_ahead)
-  "PAGES " + (replies.cut_text("\nPAGES ").1 else replies).cut_text("OK printed").0
-}
-
 fn heading_rows(text: Str, gap: Size, label: Str) -> Text { "|{text}{" ".repeat(gap)}{label}\n|\n" }
 
 fn numbered_lines(prefix: Str, first: Size, last: Size) -> Text {
@@ -439,31 +435,35 @@ fn numbered_lines(prefix: Str, first: Size, last: Size) -> Text {
 
 test "a heading takes two of each page's rows" with scenarios {
   with_server(() => {
-    expect pages_and_sheets("HEADING Sales Q4\n", numbered_lines("", 1, 64))
-      == "PAGES 2 OF 2\nOK quote sheets=2\n"
-        + "SHEET 1 COPY 1\nFRONT PAGE 1\n{heading_rows("Sales Q4", 68, "Page 1 of 2")}"
+    job = run_job("office", "HEADING Sales Q4\n", numbered_lines("", 1, 64))
+    expect job.quote.ends_with("\nPAGES 2 OF 2\nOK quote sheets=2\n")
+    expect job.sheets
+      == "SHEET 1 COPY 1\nFRONT PAGE 1\n{heading_rows("Sales Q4", 68, "Page 1 of 2")}"
         + numbered_lines("|", 1, 62)
         + "SHEET 2 COPY 1\nFRONT PAGE 2\n{heading_rows("Sales Q4", 68, "Page 2 of 2")}"
         + numbered_lines("|", 63, 64)
-    expect quote("office", "HEADING Sales Q4\n", numbered_lines("", 1, 62) + "\u{c}\n.\n") == """
-      SETTINGS paper=a4 sides=one staple=no punch=no orientation=portrait pitch=12
-      PAGES 1 OF 1
-      OK quote sheets=1
+        + "OK printed sheets=2\n"
+    expect run_job("office", "HEADING Sales Q4\n", numbered_lines("", 1, 62) + "\u{c}\n").quote
+      == """
+        SETTINGS paper=a4 sides=one staple=no punch=no orientation=portrait pitch=12
+        PAGES 1 OF 1
+        OK quote sheets=1
 
-      """
+        """
   })
 }
 
 test "a booklet's pages have headings, and its blanks don't" with scenarios {
   with_server(() => {
-    expect pages_and_sheets(
-      "REQUIRE sides=booklet\nHEADING Budget\n",
-      "Cover\u{c}Sales\u{c}Costs\n",
-    )
-      == "PAGES 3 OF 3\nOK quote sheets=1\nSHEET 1 COPY 1\nFRONT LEFT BLANK\n"
+    options = "REQUIRE sides=booklet\nHEADING Budget\n"
+    job = run_job("office", options, "Cover\u{c}Sales\u{c}Costs\n")
+    expect job.quote.ends_with("\nPAGES 3 OF 3\nOK quote sheets=1\n")
+    expect job.sheets
+      == "SHEET 1 COPY 1\nFRONT LEFT BLANK\n"
         + "FRONT RIGHT PAGE 1\n{heading_rows("Budget", 41, "Page 1 of 3")}|Cover\n"
         + "BACK LEFT PAGE 2\n{heading_rows("Budget", 41, "Page 2 of 3")}|Sales\n"
         + "BACK RIGHT PAGE 3\n{heading_rows("Budget", 41, "Page 3 of 3")}|Costs\n"
+        + "OK printed sheets=1\n"
   })
 }
 
@@ -471,24 +471,26 @@ test "a heading's numbers go by the whole document, in every copy" with scenario
   with_server(() => {
     ninth = "FRONT PAGE 9\n{heading_rows("Stock", 70, "Page 9 of 12")}|x\n"
     tenth = "FRONT PAGE 10\n{heading_rows("Stock", 69, "Page 10 of 12")}|x\n"
-    expect pages_and_sheets("HEADING Stock\nPAGES 9-10\nCOPIES 2\n", "x\u{c}\n".repeat(12))
-      == "PAGES 2 OF 12\nOK quote sheets=4\n"
-        + "SHEET 1 COPY 1\n{ninth}SHEET 2 COPY 1\n{tenth}SHEET 3 COPY 2\n{ninth}SHEET 4 COPY 2\n{tenth}"
+    job = run_job("office", "HEADING Stock\nPAGES 9-10\nCOPIES 2\n", "x\u{c}\n".repeat(12))
+    expect job.quote.ends_with("\nPAGES 2 OF 12\nOK quote sheets=4\n")
+    expect job.sheets
+      == "SHEET 1 COPY 1\n{ninth}SHEET 2 COPY 1\n{tenth}"
+        + "SHEET 3 COPY 2\n{ninth}SHEET 4 COPY 2\n{tenth}OK printed sheets=4\n"
   })
 }
 
 test "a heading goes on the page that FIT chose" with scenarios {
   with_server(() => {
-    options = "HEADING Ledger\nFIT\n"
-    expect quote("office", options, wide_table()).contains(" orientation=landscape pitch=15\n")
-    var expected = "PAGES 6 OF 6\nOK quote sheets=6\n"
+    job = run_job("office", "HEADING Ledger\nFIT\n", wide_table())
+    expect job.quote.ends_with(" orientation=landscape pitch=15\nPAGES 6 OF 6\nOK quote sheets=6\n")
+    var expected = ""
     for page in 1..=6 {
       expected.add("SHEET {page} COPY 1\nFRONT PAGE {page}\n")
       expected.add(heading_rows("Ledger", 143, "Page {page} of 6"))
       expected.add("|{xs(132)}\n".repeat(if page < 6 { 56 } else { 20 }))
     }
 
-    expect pages_and_sheets(options, "{xs(132)}\n".repeat(300)) == expected
+    expect job.sheets == expected + "OK printed sheets=6\n"
   })
 }
 
@@ -509,27 +511,31 @@ test "the last heading is on every page, even an empty one, of that job alone" w
 test "a long heading keeps to one row for as long as the number fits beside it" with scenarios {
   options = each("", "FIT\n") + "HEADING {xs(75)}\nPAGES 1\n"
   with_server(() => {
-    first = "OK quote sheets=1\nSHEET 1 COPY 1\nFRONT PAGE 1\n"
-    expect pages_and_sheets(options, "a\n".repeat(9 * 62))
-      == "PAGES 1 OF 9\n{first}{heading_rows(xs(75), 1, "Page 1 of 9")}{"|a\n".repeat(62)}"
+    (start, end) = ("SHEET 1 COPY 1\nFRONT PAGE 1\n", "OK printed sheets=1\n")
+    nine = run_job("office", options, "a\n".repeat(9 * 62))
+    expect nine.quote.ends_with("\nPAGES 1 OF 9\nOK quote sheets=1\n")
+    expect nine.sheets == start + heading_rows(xs(75), 1, "Page 1 of 9") + "|a\n".repeat(62) + end
 
     // These would be ten pages, but the row for the longer number makes them eleven.
-    expect pages_and_sheets(options, "a\n".repeat(10 * 62))
-      == "PAGES 1 OF 11\n{first}|{xs(75)}\n{heading_rows("", 75, "Page 1 of 11")}{"|a\n".repeat(61)}"
+    eleven = run_job("office", options, "a\n".repeat(10 * 62))
+    expect eleven.quote.ends_with("\nPAGES 1 OF 11\nOK quote sheets=1\n")
+    expect eleven.sheets
+      == "{start}|{xs(75)}\n" + heading_rows("", 75, "Page 1 of 11") + "|a\n".repeat(61) + end
   })
 }
 
 test "a heading that's wider than the page is wrapped, and changes no setting" with scenarios {
   options = each("", "FIT\n") + "HEADING {xs(80)} {xs(20)}\n"
   with_server(() => {
-    expect quote("office", options, "a\n".repeat(62) + ".\n") == """
+    job = run_job("office", options, "a\n".repeat(62))
+    expect job.quote == """
       SETTINGS paper=a4 sides=one staple=no punch=no orientation=portrait pitch=12
       PAGES 2 OF 2
       OK quote sheets=2
 
       """
-    expect pages_and_sheets(options, "a\n".repeat(62))
-      .ends_with("FRONT PAGE 2\n|{xs(80)}\n{heading_rows(xs(20), 56, "Page 2 of 2")}|a\n")
+    heading = "|{xs(80)}\n{heading_rows(xs(20), 56, "Page 2 of 2")}"
+    expect job.sheets.ends_with("FRONT PAGE 2\n{heading}|a\nOK printed sheets=2\n")
   })
 }
 
@@ -537,9 +543,9 @@ test "a heading may take all but one of a page's rows" with scenarios {
   options = each("", "FIT\n") + "HEADING {xs(61 * 87 + 75)}"
   with_server(() => {
     no_room = "ERROR too_large the heading leaves no room on the page\n"
-    expect quote("office", "{options}\n", "a\n".repeat(9) + ".\n").contains("PAGES 9 OF 9\n")
-    expect quote("office", "{options}\n", "a\n".repeat(10) + ".\n") == no_room
-    expect quote("office", "{options}x\n", "a\n.\n") == no_room
+    expect run_job("office", "{options}\n", "a\n".repeat(9)).quote.contains("PAGES 9 OF 9\n")
+    expect run_job("office", "{options}\n", "a\n".repeat(10)).quote == no_room
+    expect run_job("office", "{options}x\n", "a\n").quote == no_room
   })
 }
 
@@ -547,10 +553,9 @@ test "too many pages end a job at once, unless the heading's height depends on t
     with scenarios {
   with_server(() => {
     feeds = "\u{c}".repeat(10_001) + "\n"
-    too_large = "ERROR too_large the document is over 10000 pages\n"
     expect send_until_closed("PRINTER desk\nHEADING {xs(67)}\nDATA\n{feeds}")
-      == "OK\nOK\n" + go_ahead + too_large
-    expect quote("desk", "HEADING {xs(68)}\n", "{feeds}.\n") == too_large
+      == "OK\nOK\n" + go_ahead + too_many_pages
+    expect run_job("desk", "HEADING {xs(68)}\n", feeds).quote == too_many_pages
   })
 }
 
@@ -563,10 +568,9 @@ test "a heading that's empty, isn't text or is out of place is refused at once" 
 
     expect send_until_closed("PRINTER office\nHEADING a\tb\n")
       == "OK\nERROR bad_text the heading has the control character 0x09\n"
-    expect send_until_closed("HEADING Sales\n")
-      == "ERROR out_of_order expected PRINTERS, PRINTER or QUIT\n"
+    expect send_until_closed("HEADING Sales\n") == not_between_jobs
     expect send_until_closed("PRINTER office\nDATA\na\n.\nHEADING Sales\n")
-      .ends_with("OK quote sheets=1\nERROR out_of_order expected CONFIRM or CANCEL\n")
+      .ends_with("OK quote sheets=1\n{not_after_quote}")
   })
 }
 
@@ -574,15 +578,15 @@ const wide_space = "\u{3000}"
 
 test "ideographic spaces at the end of a line take no width" with scenarios {
   with_server(() => {
-    body = "ab{wide_space.repeat(50)}\n".repeat(64)
-    plain_quote = quote("office", "", "ab\n.\n")
+    padded = run_job("office", "", "ab{wide_space.repeat(50)}\n".repeat(64))
+    plain_quote = run_job("office", "", "ab\n").quote
     expect plain_quote.ends_with(
       " orientation=portrait pitch=12\nPAGES 1 OF 1\nOK quote sheets=1\n"
     )
-    expect quote("office", "", "{body}.\n") == plain_quote
-    expect quote("office", "FIT\n", "ab{wide_space.repeat(110)}\n.\n") == plain_quote
-    expect pages_and_sheets("", body)
-      == "PAGES 1 OF 1\nOK quote sheets=1\nSHEET 1 COPY 1\nFRONT PAGE 1\n{"|ab\n".repeat(64)}"
+    expect padded.quote == plain_quote
+    expect run_job("office", "FIT\n", "ab{wide_space.repeat(110)}\n").quote == plain_quote
+    expect padded.sheets
+      == "SHEET 1 COPY 1\nFRONT PAGE 1\n{"|ab\n".repeat(64)}OK printed sheets=1\n"
   })
 }
 
@@ -590,16 +594,20 @@ test "ideographic spaces are dropped after a heading and before a form feed, but
     with scenarios {
   with_server(() => {
     body = "□a□b\nc□ \t□\u{c}□\n".replace("□", wide_space)
-    expect pages_and_sheets("HEADING Sales{wide_space.repeat(50)}\n", body)
-      == "PAGES 1 OF 1\nOK quote sheets=1\nSHEET 1 COPY 1\nFRONT PAGE 1\n"
+    job = run_job("office", "HEADING Sales{wide_space.repeat(50)}\n", body)
+    expect job.quote.ends_with("\nPAGES 1 OF 1\nOK quote sheets=1\n")
+    expect job.sheets
+      == "SHEET 1 COPY 1\nFRONT PAGE 1\n"
         + heading_rows("Sales", 71, "Page 1 of 1")
-        + "|{wide_space}a{wide_space}b\n|c\n"
+        + "|{wide_space}a{wide_space}b\n|c\nOK printed sheets=1\n"
   })
 }
 
 test "a document's lines are never taken for the protocol's" with scenarios {
   with_server(() => {
-    expect printed("a", "", "..\r\n...a\n.5\n\nCONFIRM\nOK\nGET / HTTP/1.1\n.\r\n")
+    job = "PRINTER press\nDATA\n..\r\n...a\n.5\n\nCONFIRM\nOK\nGET / HTTP/1.1\n.\r\n"
+    expect send("a", job).contains("\nOK quote ")
+    expect send("a", "CONFIRM\n")
       == "SHEET 1 COPY 1\nFRONT PAGE 1\n|.\n|..a\n|.5\n|\n|CONFIRM\n|OK\n|GET / HTTP/1.1\nOK printed sheets=1\n"
   })
 }
@@ -607,11 +615,12 @@ test "a document's lines are never taken for the protocol's" with scenarios {
 test "one confirmation prints the quoted job once" with scenarios {
   with_server(() => {
     job = "PRINTER desk\nDATA\na\n.\n"
-    no_job = "ERROR out_of_order expected PRINTERS, PRINTER or QUIT\n"
-    expect send_until_closed(job + "CANCEL\nCONFIRM\n").ends_with("sheets=1\nOK canceled\n{no_job}")
-    expect send_until_closed(job + "CONFIRM\nCONFIRM\n").ends_with("OK printed sheets=1\n{no_job}")
+    expect send_until_closed(job + "CANCEL\nCONFIRM\n")
+      .ends_with("sheets=1\nOK canceled\n{not_between_jobs}")
+    expect send_until_closed(job + "CONFIRM\nCONFIRM\n")
+      .ends_with("OK printed sheets=1\n{not_between_jobs}")
     expect send_until_closed(job + "COPIES 2\nCONFIRM\n")
-      .ends_with("OK quote sheets=1\nERROR out_of_order expected CONFIRM or CANCEL\n")
+      .ends_with("OK quote sheets=1\n{not_after_quote}")
   })
 }
 
@@ -665,18 +674,17 @@ test "nothing is printed for a CONFIRM that's early, misspelled or cut off" with
 
     expect send("a", job + "CONFIRM").ends_with("OK quote sheets=1\n")
     wait(61s)
-    expect send("a", "") == "ERROR timeout waited too long for input\n"
+    expect send("a", "") == timed_out
   })
 }
 
 test "a job that's waiting to be confirmed belongs to its own connection" with scenarios {
   with_server(() => {
     expect send("a", "PRINTER desk\nDATA\na\n.\n").ends_with("OK quote sheets=1\n")
-    no_job = "ERROR out_of_order expected PRINTERS, PRINTER or QUIT\n"
-    expect send_until_closed("CONFIRM\n") == no_job
+    expect send_until_closed("CONFIRM\n") == not_between_jobs
     expect send("a", "") == ""
     scenarios.close("a")
-    expect send("a", "CONFIRM\n") == no_job
+    expect send("a", "CONFIRM\n") == not_between_jobs
   })
 }
 
@@ -761,8 +769,10 @@ test "every pair of choices gets the model's replies" with scenarios {
 
 test "callers at the same time each get their own job" with scenarios {
   with_server(() => {
-    replies =
-      simulate(only: [], () => tasks.map_index(3, at => printed("caller-{at}", "", "{at}\n.\n")))
+    replies = simulate(
+      only: [],
+      () => tasks.map_index(3, at => run_job("press", "", "{at}\n", "caller-{at}").sheets),
+    )
     for at, text in replies {
       expect text == "SHEET 1 COPY 1\nFRONT PAGE 1\n|{at}\nOK printed sheets=1\n"
     }
@@ -773,15 +783,16 @@ test "a caller that stops reading or hangs up leaves the others alone" with scen
   with_server(() => {
     _ = send("gone", "PRINTER desk\nCOPIES 5\nDATA\nunfinished\n")
     scenarios.close("gone")
-    _ = send("stalled", "PRINTER desk\nCOPIES 999\nDATA\n" + numbered_pages(100))
+    _ = send("stalled", "PRINTER desk\nCOPIES 999\nDATA\n{numbered_pages(100)}.\n")
     expect not write_bytes("stalled", "CONFIRM\n", 0s).bytes().contains("OK printed")
-    expect printed("a", "", "a\n.\n") == "SHEET 1 COPY 1\nFRONT PAGE 1\n|a\nOK printed sheets=1\n"
+    expect run_job("press", "", "a\n").sheets
+      == "SHEET 1 COPY 1\nFRONT PAGE 1\n|a\nOK printed sheets=1\n"
   })
 }
 
 test "a caller may send its next job before it reads the last one's sheets" with scenarios {
   with_server(() => {
-    job = "PRINTER desk\nDATA\n" + "{"x".repeat(79)}\n".repeat(64 * 50) + ".\nCONFIRM\n"
+    job = "PRINTER desk\nDATA\n" + "{xs(79)}\n".repeat(64 * 50) + ".\nCONFIRM\n"
     expect send_until_closed("{job}{job}QUIT\n").count("OK printed sheets=50\n") == 2
   })
 }
@@ -959,7 +970,7 @@ test "a silent caller is told why it's cut off" with scenarios {
   with_server(() => {
     _ = send("a", "PRINTERS\n")
     wait(61s)
-    expect send("a", "") == "ERROR timeout waited too long for input\n"
+    expect send("a", "") == timed_out
   })
 }
 
@@ -980,12 +991,6 @@ test "a shutdown refuses a document that's still arriving" with scenarios {
     send_sigterm()
     expect send("a", "") == "ERROR shutting_down try again later\n"
   })
-}
-
-// Confirms a job of 5,000 sheets, and stops reading partway through them.
-fn start_long_print(connection: Str) {
-  _ = send(connection, "PRINTER desk\nCOPIES 50\nDATA\n" + numbered_pages(100))
-  expect not write_bytes(connection, "CONFIRM\n", 0s).bytes().contains("OK printed")
 }
 
 test "a shutdown lets a job finish printing" with scenarios {
