@@ -14,9 +14,9 @@ pub fn send(connection: Str, text: Str) -> Text {
   write_bytes(connection, text, 1s).bytes().utf8_lossy()
 }
 
-// Sends text on a connection that the server then has to close, and returns all of its replies.
-pub fn send_until_closed(text: Str, connection: Str = "last") -> Text {
-  reply = write_bytes(connection, text, 1s)
+// Sends bytes on a connection that the server then has to close, and returns all of its replies.
+pub fn send_until_closed(bytes: [u8], connection: Str = "last") -> Text {
+  reply = write_bytes(connection, bytes, 1s)
   expect reply.is_closed()
   scenarios.close(connection)
   reply.bytes().utf8_lossy()

@@ -15,6 +15,15 @@ test "nothing runs after a bad line" with scenarios {
   })
 }
 
+test "a command may have any case, a tab between its words, and leading zeros" with scenarios {
+  with_server(() => {
+    expect send("a", "printer\tDESK\nPAGES 02\nCOPIES 002\nDATA\na\u{c}b\n.\n")
+      .ends_with("\nPAGES 1 OF 2\nOK quote sheets=2\n")
+    expect send("a", "CONFIRM\n")
+      == "SHEET 1 COPY 1\nFRONT PAGE 2\n|b\nSHEET 2 COPY 2\nFRONT PAGE 2\n|b\nOK printed sheets=2\n"
+  })
+}
+
 test "options belong to one job" with scenarios {
   with_server(() => {
     expect send("a", "PRINTER desk\nREQUIRE paper=a4\nCANCEL\n") == "OK\nOK\nOK canceled\n"
@@ -50,6 +59,14 @@ test "a document's lines are never taken for the protocol's" with scenarios {
     expect send("a", job).contains("\nOK quote ")
     expect send("a", "CONFIRM\n")
       == "SHEET 1 COPY 1\nFRONT PAGE 1\n|.\n|..a\n|.5\n|\n|CONFIRM\n|OK\n|GET / HTTP/1.1\nOK printed sheets=1\n"
+  })
+}
+
+test "a dot with padding or a form feed after it doesn't end the document" with scenarios {
+  with_server(() => {
+    job = run_job("desk", "", ". \n.\t\n.\u{c}\n")
+    expect job.quote.ends_with("\nPAGES 1 OF 1\nOK quote sheets=1\n")
+    expect job.sheets == "SHEET 1 COPY 1\nFRONT PAGE 1\n|.\n|.\n|.\nOK printed sheets=1\n"
   })
 }
 

@@ -5,6 +5,8 @@ import ../main {
   wide_space, wide_table, with_server, xs,
 }
 
+const no_room = "ERROR too_large the heading leaves no room on the page\n"
+
 fn heading_rows(text: Str, gap: Size, label: Str) -> Text { "|{text}{" ".repeat(gap)}{label}\n|\n" }
 
 fn numbered_lines(prefix: Str, first: Size, last: Size) -> Text {
@@ -120,10 +122,22 @@ test "a heading that's wider than the page is wrapped, and changes no setting" w
 test "a heading may take all but one of a page's rows" with scenarios {
   options = each("", "FIT\n") + "HEADING {xs(61 * 87 + 75)}"
   with_server(() => {
-    no_room = "ERROR too_large the heading leaves no room on the page\n"
     expect run_job("office", "{options}\n", "a\n".repeat(9)).quote.contains("PAGES 9 OF 9\n")
     expect run_job("office", "{options}\n", "a\n".repeat(10)).quote == no_room
     expect run_job("office", "{options}x\n", "a\n").quote == no_room
+  })
+}
+
+test "a heading that leaves no row is refused after DATA, or with FIT at the closing dot"
+    with scenarios {
+  with_server(() => {
+    start = "PRINTER desk\nHEADING {xs(6000)}\n"
+    expect send("plain", start) == "OK\nOK\n"
+    expect send_until_closed("DATA\n", "plain") == go_ahead + no_room
+
+    expect send("fit", "{start}FIT\nDATA\n") == "OK\nOK\nOK\n{go_ahead}"
+    expect send("fit", "a\n") == ""
+    expect send_until_closed(".\n", "fit") == no_room
   })
 }
 
@@ -146,6 +160,8 @@ test "a heading that's empty, isn't text or is out of place is refused at once" 
 
     expect send_until_closed("PRINTER office\nHEADING a\tb\n")
       == "OK\nERROR bad_text the heading has the control character 0x09\n"
+    expect send_until_closed(concat(["PRINTER desk\nHEADING caf", [0xe9], "\n"]))
+      == "OK\nERROR bad_text the heading isn't UTF-8\n"
     expect send_until_closed("HEADING Sales\n") == not_between_jobs
     expect send_until_closed("PRINTER office\nDATA\na\n.\nHEADING Sales\n")
       .ends_with("OK quote sheets=1\n{not_after_quote}")

@@ -58,6 +58,32 @@ test "a job with nothing to print is refused" with scenarios {
       == "OK\n{go_ahead}ERROR no_pages nothing is selected from 0 pages\n"
     expect send_until_closed("PRINTER desk\nPAGES 3-\nDATA\n{numbered_pages(2)}.\n")
       == "OK\nOK\n{go_ahead}ERROR no_pages nothing is selected from 2 pages\n"
+    expect run_job("desk", "PAGES 2\n", "a\n").quote
+      == "ERROR no_pages nothing is selected from 1 page\n"
+  })
+}
+
+test "a document that isn't UTF-8 is refused before its closing dot" with scenarios {
+  options = each("", "FIT\n")
+  with_server(() => {
+    expect send_until_closed(concat(["PRINTER desk\n{options}DATA\ncaf", [0xe9], "\n"]))
+      == "OK\n".repeat(options.count("\n") + 1)
+        + "{go_ahead}ERROR bad_text the document isn't UTF-8\n"
+  })
+}
+
+test "padding takes no room on the page, but counts toward the 8 MiB" with scenarios {
+  options = each("", "FIT\n")
+  with_server(() => {
+    body = "a{" ".repeat(65_534)}\n".repeat(128)
+    expect run_job("desk", options, body).quote == """
+      SETTINGS paper=a4 sides=one staple=no punch=no orientation=portrait pitch=12
+      PAGES 2 OF 2
+      OK quote sheets=2
+
+      """
+    expect run_job("desk", options, "{body}\n").quote
+      == "ERROR too_large the document is over 8388608 bytes\n"
   })
 }
 

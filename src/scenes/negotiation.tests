@@ -29,6 +29,15 @@ test "a requirement that can't be met ends the job at once" with scenarios {
   })
 }
 
+test "a conflict names each earlier requirement once" with scenarios {
+  with_server(() => {
+    earlier = "REQUIRE sides=booklet\nREQUIRE pitch=15\nREQUIRE sides=booklet\n"
+    expect send_until_closed("PRINTER office\n{earlier}REQUIRE paper=a5\n")
+      == "OK\n".repeat(4)
+        + "ERROR conflict office can't combine paper=a5 with sides=booklet pitch=15\n"
+  })
+}
+
 test "a requirement that isn't understood ends the job too" with scenarios {
   choice = each("color=yes", "punch", "punch=", "punch=maybe", "punch=yes=no")
   with_server(() => {
