@@ -10,8 +10,8 @@ from pathlib import Path
 
 sys.path.insert(0, str(Path(__file__).resolve().parent.parent / "test"))
 
-from ahead import UNSUPPORTED, check_newcomer_is_turned_away, check_slow_job
-from ahead import confirm_job, read_past_job, side_by_side
+from pacing import UNSUPPORTED, check_newcomer_is_turned_away, check_slow_job
+from pacing import confirm_job, read_past_job, side_by_side
 from server import running_server
 
 

@@ -1,54 +1,33 @@
 #!/usr/bin/env python3
 """Checks that a server has the memory for the jobs that it takes."""
-import os
-import socket
-import subprocess
 from concurrent.futures import ThreadPoolExecutor
 
-from server import COMMAND, PORT, running_server
-
-
-def job(options, lines):
-    return "\r\n".join(["PRINTER office", *options, "DATA", *lines, ".", "CONFIRM", ""]).encode()
-
-
-def replies_to(jobs):
-    with socket.create_connection(("127.0.0.1", PORT), timeout=60) as caller:
-        caller.sendall(jobs + b"QUIT\n")
-        return caller.makefile("rb").read()
-
-
-def check_refuses_to_start(memory):
-    settings = os.environ | {"STET_MEMORY": memory}
-    ended = subprocess.run(COMMAND, capture_output=True, env=settings, timeout=10)
-    assert ended.returncode == 1 and ended.stdout == b"" and b"72 MiB" in ended.stderr, ended
-
+from calls import connect, job, largest_document, replies_to
+from server import failed_start, running_server
 
 # Each has about 8 MiB, and is held whole while it's laid out. The first has all its text on one
 # sheet, the second's pages have just outgrown their room, and the third is laid out twice.
 HEAVIEST_JOBS = [
-    job(["FIT", "REQUIRE sides=two"], ["\u0301" * 32_767] * 128),
-    job(["FIT"], ["\u0301" * 512 + "\f"] * 8176),
-    job(["HEADING " + "x" * 68], ["x" * 836 + "\f"] * 10_000),
+    job("office", ["FIT", "REQUIRE sides=two"], ["\u0301" * 32_767] * 128),
+    job("office", ["FIT"], ["\u0301" * 512 + "\f"] * 8176),
+    job("office", ["HEADING " + "x" * 68], largest_document()),
 ]
 
 
+def check_refuses_to_start(mebibytes):
+    exit_code, error = failed_start(STET_MEMORY=f"{mebibytes}M")
+    assert exit_code == 1 and b"72 MiB" in error, (exit_code, error)
+
+
 def check_holds_what_it_takes(mebibytes):
-    """Returns how many callers the server took, of several that came at once from their own addresses."""
-    settings = os.environ | {"STET_MEMORY": f"{mebibytes}M"}
-    with subprocess.Popen(COMMAND, stdout=subprocess.PIPE, env=settings) as server:
-        try:
-            if not server.stdout.readline():
-                return 0
-            with ThreadPoolExecutor(3) as pool:
-                return sum(pool.map(lambda host: is_taken(f"127.0.0.{host}"), [1, 2, 3]))
-        finally:
-            server.kill()
+    """Several callers come at once, each from its own address."""
+    with running_server(STET_MEMORY=f"{mebibytes}M"), ThreadPoolExecutor(3) as pool:
+        assert sum(pool.map(is_taken, ["127.0.0.1", "127.0.0.2", "127.0.0.3"])) > 0
 
 
 def is_taken(address):
     """Unless the server is busy, it has to print each heavy job, with the next one sent ahead."""
-    with socket.create_connection(("127.0.0.1", PORT), 60, (address, 0)) as caller:
+    with connect(timeout=60, source=address) as caller:
         replies = caller.makefile("rb")
         caller.sendall(b"PRINTERS\n")
         if replies.readline().startswith(b"ERROR busy "):
@@ -61,11 +40,12 @@ def is_taken(address):
         return True
 
 
-assert sum(map(check_holds_what_it_takes, [16, 32, 48, 64, 72, 143, 144])) > 0
+for mebibytes in [16, 32, 48, 64, 71]:
+    check_refuses_to_start(mebibytes)
+for mebibytes in [72, 143, 144]:
+    check_holds_what_it_takes(mebibytes)
 
-check_refuses_to_start("32M")
-check_refuses_to_start("71M")
 with running_server(STET_MEMORY="72M"):
-    replies = replies_to(job(["FIT"], ["x" * 66] * 125_000))
+    replies = replies_to(job("office", ["FIT"], ["x" * 66] * 125_000) + b"QUIT\n")
     assert b"\nOK quote sheets=1954\n" in replies and replies.count(b"\nSHEET ") == 1954
     assert replies.endswith(b"\nOK printed sheets=1954\nOK bye\n")

@@ -1,18 +1,17 @@
 #!/usr/bin/env python3
 """Tries the built server on real sockets: random jobs at once, and the largest that it allows."""
 import random
-import socket
 import textwrap
 from concurrent.futures import ThreadPoolExecutor
 
-from server import PORT, running_server
+from calls import MAX_BYTES, job, largest_document, largest_page_sizes, open_stream, replies_to
+from server import running_server
 
 
 def start_job(options, lines):
     """Sends a job up to its quote, and returns the connection and the quoted sheet count."""
-    with socket.create_connection(("127.0.0.1", PORT), timeout=60) as caller:
-        stream = caller.makefile("rwb")
-    stream.write("\n".join(["PRINTER press", *options, "DATA", *lines, ".", ""]).encode())
+    stream = open_stream()
+    stream.write(job("press", options, lines, confirm=False, ending="\n"))
     stream.flush()
     for line in stream:
         assert not line.startswith(b"ERROR"), line
@@ -89,8 +88,7 @@ def check_random_job(seed):
 
 def check_largest_job():
     # 10,000 pages and exactly 8 MiB, each page asked for by its own range.
-    lines = ["x" * (837 if at < 8608 else 836) + "\f" for at in range(10_000)]
-    assert sum(len(line) + 1 for line in lines) == 8 << 20
+    lines = largest_document()
     backwards = ",".join(str(page) for page in range(10_000, 0, -1))
     [sheets] = print_job(["REQUIRE sides=booklet", f"PAGES {backwards}"], lines)
     assert ["".join(rows) + "\f" for _, rows in read_through(sheets)] == lines
@@ -117,46 +115,39 @@ def check_random_fit(seed):
     assert read_through(sheets) == list(enumerate(pages, 1)), seed
 
 
-def replies_to(lines):
-    """Sends all of the lines before it reads any reply."""
-    with socket.create_connection(("127.0.0.1", PORT), timeout=30) as caller:
-        caller.sendall("\r\n".join([*lines, ""]).encode())
-        caller.shutdown(socket.SHUT_WR)
-        return caller.makefile("rb").read()
-
-
 def check_page_limit_goes_by_chosen_settings():
-    body = ["DATA", *["x"] * 700_000, "x" * 100, "."]
+    lines = ["x"] * 700_000 + ["x" * 100]
     too_large = b"\nERROR too_large the document is over 10000 pages\n"
-    assert replies_to(["PRINTER office", *body]).endswith(too_large)
-    assert replies_to(["PRINTER office", "FIT", "REQUIRE orientation=portrait", *body]).endswith(
+    assert replies_to(job("office", [], lines, confirm=False)).endswith(too_large)
+    portrait = ["FIT", "REQUIRE orientation=portrait"]
+    assert replies_to(job("office", portrait, lines, confirm=False)).endswith(
         b" orientation=portrait pitch=15\nPAGES 8236 OF 8236\nOK quote sheets=8236\n"
     )
     # These are the most lines that FIT can have to hold.
-    assert replies_to(["PRINTER office", "FIT", "DATA", *[""] * (8 << 20), "."]).endswith(too_large)
+    assert replies_to(job("office", ["FIT"], [""] * MAX_BYTES, confirm=False)).endswith(too_large)
 
 
 def check_largest_fit():
     # The most rows there can be: 10,000 pages of 160, in exactly 8 MiB.
     lines = ["x" * 5] * 388_412 + ["x" * 4] * 1_211_587 + ["x" * 200]
-    assert sum(len(line) + 1 for line in lines) == 8 << 20
+    assert sum(len(line) + 1 for line in lines) == MAX_BYTES
     [sheets] = print_job(["FIT", "PREFER paper=tabloid", "PREFER orientation=portrait"], lines)
     assert len(sheets) == 10_000
     assert [row for _, rows in read_through(sheets) for row in rows] == lines
 
 
 def check_largest_headings():
-    job = ["PRINTER office", "HEADING Log", "DATA", *["x"] * 620_000]
-    replies = replies_to([*job, ".", "CONFIRM"])
+    replies = replies_to(job("office", ["HEADING Log"], ["x"] * 620_000))
     assert b"\nPAGES 10000 OF 10000\n" in replies
     assert b"\nFRONT PAGE 10000\n|Log" + b" " * 65 + b"Page 10000 of 10000\n|\n" in replies
-    assert replies_to([*job, "x", "."]).endswith(b"\nERROR too_large the document is over 10000 pages\n")
+    replies = replies_to(job("office", ["HEADING Log"], ["x"] * 620_001, confirm=False))
+    assert replies.endswith(b"\nERROR too_large the document is over 10000 pages\n")
 
     # The longest heading, over exactly 8 MiB. The number's fifth digit takes another row, so the
     # document is laid out twice.
     heading = "x" * 68 + "\u0301" * 32_730
     assert len(f"HEADING {heading}".encode()) == 65_536
-    lines = ["x" * (837 if at < 8608 else 836) + "\f" for at in range(10_000)]
+    lines = largest_document()
     [sheets] = print_job([f"HEADING {heading}", "PAGES 1-100,10000"], lines)
     assert read_through(sheets) == [
         (page, [heading, f"Page {page} of 10000".rjust(87), "", *textwrap.wrap(lines[page - 1], 87)])
@@ -167,21 +158,27 @@ def check_largest_headings():
 def check_job_sent_ahead(options, second):
     # The first job's sheet is the largest there can be, and the second job is the longest to send:
     # 10,000 pages and 8 MiB, with CR LF and a doubled dot on every line.
-    first = ["REQUIRE sides=two", "COPIES 3", "DATA", *["\u0301" * 32_767] * 128]
-    assert sum(len(line) + (not line.startswith("..")) for line in second) == 8 << 20
-    lines = []
-    for job in [first, ["DATA", *second]]:
-        lines += ["PRINTER press", *options, *job, ".", "CONFIRM"]
-    replies = replies_to(lines)
+    first = job("press", [*options, "REQUIRE sides=two", "COPIES 3"], ["\u0301" * 32_767] * 128)
+    assert sum(len(line) + (not line.startswith("..")) for line in second) == MAX_BYTES
+    replies = replies_to(first + job("press", options, second))
     assert replies.count(b"\nSHEET ") == 3 + 10_000
     assert replies.endswith(b"\nOK printed sheets=10000\n")
 
 
+def check_longest_job_sent_ahead():
+    # Each page has the most rows that any can, and then a line with a form feed.
+    lines = []
+    for size in largest_page_sizes():
+        share, left_over = divmod(size - len("\f\n"), 160)
+        lines += ["..".ljust(share + (row < left_over), "x") for row in range(160)] + ["\f"]
+    options = ["REQUIRE paper=tabloid", "REQUIRE pitch=20", *["PAGES 1-".ljust(65_536)] * 14]
+    check_job_sent_ahead(options, lines)
+
+
 def check_most_lines_sent_ahead():
-    first = ["PRINTER office", "COPIES 5", "DATA", *["x" * 63] * 100_000, ".", "CONFIRM"]
-    options = ["REQUIRE paper=tabloid", "REQUIRE pitch=20"]
-    second = ["PRINTER press", *options, "DATA", *["..abc"] * 1_600_000, ".", "CONFIRM"]
-    replies = replies_to([*first, *second, "QUIT"])
+    first = job("office", ["COPIES 5"], ["x" * 63] * 100_000)
+    second = job("press", ["REQUIRE paper=tabloid", "REQUIRE pitch=20"], ["..abc"] * 1_600_000)
+    replies = replies_to(first + second + b"QUIT\r\n")
     assert b"\nOK printed sheets=7815\n" in replies
     assert replies.endswith(b"\nOK printed sheets=10000\nOK bye\n")
 
@@ -195,9 +192,8 @@ def check_longest_lines():
 
 def check_full_server():
     def next_caller():
-        with socket.create_connection(("127.0.0.1", PORT), timeout=60) as caller:
-            stream = caller.makefile("rwb")
-        stream.write(b"PRINTER desk\nDATA\na\n.\n")
+        stream = open_stream()
+        stream.write(job("desk", [], ["a"], confirm=False))
         stream.flush()
         return stream, stream.readline()
 
@@ -226,11 +222,7 @@ with running_server():
         ["FIT", "REQUIRE paper=letter", "REQUIRE pitch=20"],
         ["..xxxxxxx"] * 388_608 + ["..xxxxxx"] * 611_392,
     )
-    full_page = ["..xxx"] * 123 + ["..xxxx"] * 37
-    check_job_sent_ahead(
-        ["REQUIRE paper=tabloid", "REQUIRE pitch=20", *["PAGES 1-".ljust(65_536)] * 14],
-        [*full_page[:-1], "..xxx", "\f"] * 1392 + [*full_page, "\f"] * 8608,
-    )
+    check_longest_job_sent_ahead()
     check_most_lines_sent_ahead()
     check_longest_lines()
 
