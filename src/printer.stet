@@ -102,31 +102,66 @@ pub fn Settings.meets(self, choice: Choice) -> Bool {
   }
 }
 
+// What one printer can do. It takes any mix of these values, except in a booklet. FIT relies on a4
+// going with every other value.
+data Features {
+  papers: List<Paper>,
+  sides: List<Sides>,
+  staple: List<Switch>,
+  punch: List<Switch>,
+  orientations: List<Orientation>,
+  pitches: List<Pitch>,
+  not_in_booklets: List<Choice>,
+}
+
+const desk_features = Features {
+  papers: [:a4, :letter],
+  sides: [:one],
+  staple: [:no],
+  punch: [:no],
+  orientations: [:portrait, :landscape],
+  pitches: [:twelve, :fifteen],
+  not_in_booklets: [],
+}
+
+const office_features = Features {
+  papers: [:a4, :a5, :letter, :legal],
+  sides: [:one, :two, :booklet],
+  staple: [:no, :yes],
+  punch: [:no],
+  orientations: [:portrait, :landscape],
+  pitches: [:twelve, :fifteen, :twenty],
+  not_in_booklets: [:orientation(:landscape), :staple(:yes), :paper(:a5)],
+}
+
+const press_features = Features {
+  papers: [:a4, :a3, :letter, :tabloid],
+  sides: [:one, :two, :booklet],
+  staple: [:no, :yes],
+  punch: [:no, :yes],
+  orientations: [:portrait, :landscape],
+  pitches: [:twelve, :fifteen, :twenty],
+  not_in_booklets: [:orientation(:landscape), :punch(:yes)],
+}
+
 pub type Printer = desk | office | press
 
-table Printer.papers(self) -> List<Paper> {
-  :desk   => [:a4, :letter]
-  :office => [:a4, :a5, :letter, :legal]
-  :press  => [:a4, :a3, :letter, :tabloid]
-}
-
-table can_finish(printer: Printer, sides: Sides, staple: Switch, punch: Switch) -> Bool {
-  _       | :one         | :no | :no => true
-  :office | :one or :two | _   | :no => true
-  :office | :booklet     | :no | :no => true
-  :press  | :one or :two | _   | _   => true
-  :press  | :booklet     | _   | :no => true
-  _       | _            | _   | _   => false
-}
-
 pub fn Printer.supports(self, settings: Settings) -> Bool {
-  Settings { paper, sides, staple, punch, orientation, pitch } = settings
-  cannot_fold = sides is :booklet and (paper is :a5 or orientation is :landscape)
-  lacks_pitch = self is :desk and pitch is :twenty
-  @papers().has(paper)
-    and can_finish(self, sides, staple, punch)
-    and not cannot_fold
-    and not lacks_pitch
+  match self {
+    :desk => desk_features.allow(settings)
+    :office => office_features.allow(settings)
+    :press => press_features.allow(settings)
+  }
+}
+
+fn Features.allow(self, settings: Settings) -> Bool {
+  @papers.has(settings.paper)
+    and @sides.has(settings.sides)
+    and @staple.has(settings.staple)
+    and @punch.has(settings.punch)
+    and @orientations.has(settings.orientation)
+    and @pitches.has(settings.pitch)
+    and not (settings.sides is :booklet and @not_in_booklets.any(choice => settings.meets(choice)))
 }
 
 // Lists all the settings that the printer supports, with the defaults before the alternatives.
