@@ -5,7 +5,7 @@ import ./printer { Settings }
 import ./refusal { Refusal }
 import ./wrap { Columns }
 
-pub const max_size = 8 << 20
+pub const max_bytes = 8 << 20
 pub const max_pages = 10_000
 
 pub const form_feed = '\u{c}'
@@ -57,8 +57,8 @@ spec fn has_whole_rows(page: Str) -> Bool { page.is_empty() or chars_of(page).la
 
 // The rows that a reader finds in the page's text.
 pub spec fn rows_of(page: Str) -> [List<Char>] {
-  pieces = split_rows(chars_of(page))
-  pieces[..pieces.size - 1]
+  rows = split_rows(chars_of(page))
+  rows[..rows.size - 1]
 }
 
 pub spec fn all_rows(pages: [Page]) -> [List<Char>] { pages.flat_map(page => rows_of(page)) }
@@ -66,33 +66,35 @@ pub spec fn all_rows(pages: [Page]) -> [List<Char>] { pages.flat_map(page => row
 pub spec fn ink_of_rows(rows: [List<Char>]) -> [Char] { rows.flat_map(row => wrap.ink(row)) }
 
 // What a line that was sent has to leave on the paper: all but its padding, spaces, tabs and form
-// feeds. So an ideographic space has to be kept if any text follows it in its part.
-pub spec fn ink_of_line(bytes: [u8]) -> [Char] { ink_of_parts(parts_of(bytes)) }
+// feeds. So an ideographic space has to be kept if any text follows it in its piece.
+pub spec fn ink_of_line(bytes: [u8]) -> [Char] { ink_of_pieces(pieces_of(bytes)) }
 
-spec fn ink_of_parts(parts: [List<u8>]) -> [Char] { parts.flat_map(part => ink_of_part(part)) }
-
-spec fn ink_of_part(part: [u8]) -> [Char] {
-  text = part.utf8() else return []
-  wrap.visible(wrap.unpadded(chars_of(text)))
+spec fn ink_of_pieces(pieces: [List<u8>]) -> [Char] {
+  pieces.flat_map(piece => ink_of_piece(piece))
 }
 
-// The parts of a line between its form feeds.
-pub spec fn parts_of(line: [u8]) -> [List<u8>] { line.parts(form_feed) }
+spec fn ink_of_piece(piece: [u8]) -> [Char] {
+  text = piece.utf8() else return []
+  wrap.without_spaces_or_tabs(wrap.unpadded(chars_of(text)))
+}
 
-// A part as it's printed if it isn't wrapped.
-spec fn whole_row(part: [u8]) -> [Char] {
-  text = part.utf8() else return []
+// The pieces of a line between its form feeds.
+pub spec fn pieces_of(line: [u8]) -> [List<u8>] { line.parts(form_feed) }
+
+// A piece as it's printed if it isn't wrapped.
+spec fn whole_row(piece: [u8]) -> [Char] {
+  text = piece.utf8() else return []
   wrap.trimmed(wrap.expanded(wrap.unpadded(chars_of(text))))
 }
 
-pub spec fn widest_part(parts: [List<u8>]) -> Int {
+pub spec fn widest_piece(pieces: [List<u8>]) -> Int {
   claim result >= 0
 
-  last = parts.last() else return 0
-  max(widest_part(parts[..parts.size - 1]), wrap.width(whole_row(last)))
+  last = pieces.last() else return 0
+  max(widest_piece(pieces[..pieces.size - 1]), wrap.width(whole_row(last)))
 }
 
-pub spec fn width_of_line(line: [u8]) -> Int { widest_part(parts_of(line)) }
+pub spec fn width_of_line(line: [u8]) -> Int { widest_piece(pieces_of(line)) }
 
 pub spec fn greatest_width(lines: [List<u8>]) -> Int {
   claim result >= 0 and every line in lines { width_of_line(line) <= result }
@@ -101,17 +103,17 @@ pub spec fn greatest_width(lines: [List<u8>]) -> Int {
   max(greatest_width(lines[..lines.size - 1]), width_of_line(last))
 }
 
-// One row for each part, unless it's blank and beside a form feed.
-spec fn whole_rows(parts: [List<u8>], has_form_feed: Bool) -> [List<Char>] {
-  parts.flat_map(part => if has_form_feed and whole_row(part).is_empty() {
+// One row for each piece, unless it's blank and beside a form feed.
+spec fn whole_rows(pieces: [List<u8>], has_form_feed: Bool) -> [List<Char>] {
+  pieces.flat_map(piece => if has_form_feed and whole_row(piece).is_empty() {
     []
   } else {
-    [whole_row(part)]
+    [whole_row(piece)]
   })
 }
 
 pub spec fn unwrapped(line: [u8]) -> [List<Char>] {
-  whole_rows(parts_of(line), parts_of(line).size > 1)
+  whole_rows(pieces_of(line), pieces_of(line).size > 1)
 }
 
 // Whether these rows have all of the lines' text and no other, and have each line whole if all fit.
@@ -154,7 +156,7 @@ pub type Paginator {
   pages: List<Page> = [],
   open_page: Page = "",
   open_rows: Size = 0,
-  size: Size = 0,
+  byte_count: Size = 0,
 }
   claim @pages.size <= max_pages and every page in @pages { fits(page, @page_size) }
   claim fits(@open_page, @page_size) and @open_rows == rows_of(@open_page).size
@@ -178,34 +180,34 @@ pub fn Paginator.add_line(edit self, bytes: [u8]) fails Refusal {
   claim if succeeds { bytes.utf8() is not none and @has_added(bytes, old self) }
   claim if fails Refusal(refusal) { refusal.code is :bad_text | :too_large }
 
-  text = accept_line(edit @size, bytes)
-  parts = text.split(form_feed).list()
+  text = accept_line(edit @byte_count, bytes)
+  pieces = text.split(form_feed).list()
   var width = 0
-  for at, part in parts {
+  for at, piece in pieces {
     invariant @page_size == old @page_size and @rows() == (old self).rows() + rows_wrapped()
     invariant ink_of_rows(@rows())
-      == ink_of_rows((old self).rows()) + ink_of_parts(parts_of(bytes)[..at])
+      == ink_of_rows((old self).rows()) + ink_of_pieces(pieces_of(bytes)[..at])
     invariant @overflow == old @overflow
-    invariant if widest_part(parts_of(bytes)[..at]) <= @page_size.columns {
+    invariant if widest_piece(pieces_of(bytes)[..at]) <= @page_size.columns {
       width <= @page_size.columns
-        and @rows() == (old self).rows() + whole_rows(parts_of(bytes)[..at], parts.size > 1)
+        and @rows() == (old self).rows() + whole_rows(pieces_of(bytes)[..at], pieces.size > 1)
     } else {
-      width == widest_part(parts_of(bytes)[..at])
+      width == widest_piece(pieces_of(bytes)[..at])
     }
 
     if at > 0 { @end_page() }
 
     // A form feed with only padding beside it doesn't leave an empty row.
-    chars = wrap.expand_tabs(wrap.without_padding(part))
-    prove ink_of_parts(parts_of(bytes)[..at + 1])
-      == ink_of_parts(parts_of(bytes)[..at]) + wrap.ink(chars)
-    if parts.size > 1 and chars.is_empty() { continue }
+    chars = wrap.expand_tabs(wrap.without_padding(piece))
+    prove ink_of_pieces(pieces_of(bytes)[..at + 1])
+      == ink_of_pieces(pieces_of(bytes)[..at]) + wrap.ink(chars)
+    if pieces.size > 1 and chars.is_empty() { continue }
 
-    proof has_no_newline(part)
+    proof has_no_newline(piece)
     rows = wrap.into_rows(chars, @page_size.columns)
     @add_rows(rows)
 
-    // A part that stayed whole isn't too wide, so most don't have to be measured again.
+    // A piece that stayed whole isn't too wide, so most don't have to be measured again.
     if rows[0] != wrap.without_trailing_spaces(chars) {
       width = max(width, wrap.columns_needed(chars))
     }
@@ -297,14 +299,14 @@ fn Paginator.end_page(edit self) fails Refusal {
   @open_rows = 0
 }
 
-// Returns a line's text, and adds the line to the document's size so far.
-pub fn accept_line(edit size: Size, bytes: [u8]) -> Str fails Refusal {
+// Returns a line's text, and adds its bytes to the document's count.
+pub fn accept_line(edit byte_count: Size, bytes: [u8]) -> Str fails Refusal {
   claim if succeeds { result.bytes == bytes and not result.has('\n') }
 
   // A tab counts at its widest, so that the limit also bounds the memory that the pages take.
-  size += bytes.size + 1 + bytes.count(byte => byte == '\t') * (wrap.tab_width - 1)
-  if size > max_size {
-    fail Refusal(:too_large, "the document is over {max_size} bytes")
+  byte_count += bytes.size + 1 + bytes.count(byte => byte == '\t') * (wrap.tab_width - 1)
+  if byte_count > max_bytes {
+    fail Refusal(:too_large, "the document is over {max_bytes} bytes")
   }
 
   printable_text(bytes)

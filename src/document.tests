@@ -1,4 +1,4 @@
-import ./model { Piece, spelling }
+import ./model { Fragment, spelling }
 import ./printer { Orientation, Paper, Pitch, Sides }
 
 const small = PageSize { columns: 5, rows: 2 }
@@ -72,17 +72,19 @@ test "a document may have 10,000 pages" {
 }
 
 test "a document may have 8 MiB, in which a tab counts as eight bytes" {
-  var paginator = Paginator { page_size: small, size: (8 << 20) - 10 }
+  var paginator = Paginator { page_size: small, byte_count: (8 << 20) - 10 }
   paginator.add_line("a\t")
   expect paginator.add_line("") fails Refusal { code: :too_large, .. }
 }
 
-fn visible(text: Str) -> List<Char> { text.char_list().filter(char => not char.is_space()) }
+fn without_whitespace(text: Str) -> List<Char> {
+  text.char_list().filter(char => not char.is_space())
+}
 
-test "the pages have all of the text, in order and inside their edges" (pieces: List<Piece>) {
-  text = pieces.map(piece => spelling(piece)).join("")
+test "the pages have all of the text, in order and inside their edges" (fragments: List<Fragment>) {
+  text = fragments.map(fragment => spelling(fragment)).join("")
   pages = paginate(text.split('\n').list())
-  expect visible(pages.join("")) == visible(text)
+  expect without_whitespace(pages.join("")) == without_whitespace(text)
   for page in pages {
     expect page.lines().size <= small.rows
     expect page.lines().all(row => model.width(row) <= small.columns)
@@ -92,8 +94,8 @@ test "the pages have all of the text, in order and inside their edges" (pieces: 
 type FewColumns = Int where 2 <= it <= 20
 type FewRows = Int where 1 <= it <= 4
 
-test "the pages are the model's" (pieces: List<Piece>, columns: FewColumns, rows: FewRows) {
-  text = pieces.map(piece => spelling(piece)).join("")
+test "the pages are the model's" (fragments: List<Fragment>, columns: FewColumns, rows: FewRows) {
+  text = fragments.map(fragment => spelling(fragment)).join("")
   expect paginate(text.split('\n').list(), PageSize { columns, rows })
     == model.pages_of(text + "\n", columns, rows).map(page => page.map(row => "{row}\n").join(""))
 }
@@ -105,12 +107,12 @@ table Padding | spelling: Str {
 }
 
 test "padding before a line's end or a form feed changes no page and no warning" (
-  pieces: List<Piece>,
+  fragments: List<Fragment>,
   blanks: List<Padding>,
   columns: FewColumns,
   rows: FewRows,
 ) {
-  text = pieces.map(piece => spelling(piece)).join("")
+  text = fragments.map(fragment => spelling(fragment)).join("")
   padding = blanks.map(blank => blank.spelling).join("")
   padded = text.replace("\n", "{padding}\n").replace("\u{c}", "{padding}\u{c}") + padding
   size = PageSize { columns, rows }
@@ -163,8 +165,11 @@ test "a line with form feeds counts once, and is as wide as its widest piece" {
   expect overflow_of(["abcdef\u{c}\ta\u{c}abcdefg"]) == (1, 9)
 }
 
-test "the lines that are too wide are the model's" (pieces: List<Piece>, columns: FewColumns) {
-  text = pieces.map(piece => spelling(piece)).join("")
+test "the lines that are too wide are the model's" (
+  fragments: List<Fragment>,
+  columns: FewColumns,
+) {
+  text = fragments.map(fragment => spelling(fragment)).join("")
   too_wide = model.line_widths(text).filter(width => width > columns)
   expect laid_out(text.split('\n').list(), PageSize { columns, rows: 2 }).overflow
     == Overflow { line_count: too_wide.size, widest: too_wide.max() else 0 }

@@ -8,7 +8,7 @@ import ./wrap
 pub type Draft {
   // Each line ends in a newline. There can be millions, which in a list would take far more memory.
   text: List<u8> = [],
-  size: Size = 0,
+  byte_count: Size = 0,
   line_count: Size = 0,
   pub readonly widest: WidestLine = WidestLine { number: 1, columns: 0 },
 }
@@ -44,13 +44,13 @@ pub fn Draft.new() -> Draft {
 pub fn Draft.add_line(edit self, bytes: [u8]) fails Refusal {
   claim if succeeds { @lines() == (old self).lines() + [bytes] }
 
-  text = document.accept_line(edit @size, bytes)
+  text = document.accept_line(edit @byte_count, bytes)
   var columns = 0
-  parts = text.split(document.form_feed).list()
-  for at, part in parts {
-    invariant columns == document.widest_part(document.parts_of(bytes)[..at])
+  pieces = text.split(document.form_feed).list()
+  for at, piece in pieces {
+    invariant columns == document.widest_piece(document.pieces_of(bytes)[..at])
 
-    columns = max(columns, wrap.columns_needed(wrap.expand_tabs(wrap.without_padding(part))))
+    columns = max(columns, wrap.columns_needed(wrap.expand_tabs(wrap.without_padding(piece))))
   }
 
   @line_count += 1

@@ -1,4 +1,4 @@
-import ./model { Piece, spelling }
+import ./model { Fragment, spelling }
 
 fn draft_of(lines: [Str]) -> Draft {
   var draft = Draft()
@@ -11,15 +11,15 @@ test "finds the first of the widest lines" {
   expect draft_of(["abc\u{c}abc", "\ta"]).widest == WidestLine { number: 2, columns: 9 }
 }
 
-test "the widest line is the model's" (pieces: List<Piece>) {
-  text = pieces.map(piece => spelling(piece)).join("")
+test "the widest line is the model's" (fragments: List<Fragment>) {
+  text = fragments.map(fragment => spelling(fragment)).join("")
   widths = model.line_widths(text)
   WidestLine { number, columns } = draft_of(text.split('\n').list()).widest
   expect widths.max() == columns and widths.find(columns) == number - 1
 }
 
-test "a draft is laid out as if its lines had just arrived" (pieces: List<Piece>) {
-  text = pieces.map(piece => spelling(piece)).join("")
+test "a draft is laid out as if its lines had just arrived" (fragments: List<Fragment>) {
+  text = fragments.map(fragment => spelling(fragment)).join("")
   lines = text.split('\n').list()
   page_size = PageSize { columns: 9, rows: 3 }
   var paginator = Paginator(page_size)
@@ -29,7 +29,7 @@ test "a draft is laid out as if its lines had just arrived" (pieces: List<Piece>
 
 test "a draft refuses bad text, and more than 8 MiB, at once" {
   expect draft_of(["\u{1b}"]) fails Refusal { code: :bad_text, .. }
-  var draft = Draft { size: (8 << 20) - 10 }
+  var draft = Draft { byte_count: (8 << 20) - 10 }
   draft.add_line("a\t")
   expect draft.add_line("") fails Refusal { code: :too_large, .. }
 }

@@ -1,4 +1,4 @@
-import ./model { Piece, spelling }
+import ./model { Fragment, spelling }
 
 fn rows_for(text: Str, columns: Columns, number: Size, page_count: Size) -> List<Text> {
   Heading(text).rows(columns, number, page_count).map(row => Text.from_chars(row))
@@ -38,12 +38,13 @@ type FewColumns = Int where 19 <= it <= 40
 type PageCount = Int where 1 <= it <= 10_000
 
 test "a heading has all of its text and its number, inside the page's edges" (
-  pieces: List<Piece>,
+  fragments: List<Fragment>,
   columns: FewColumns,
   a: PageCount,
   b: PageCount,
 ) {
-  text = pieces.filter(piece => piece is not :tab | :newline | :feed).map(spelling).join("")
+  text =
+    fragments.filter(fragment => fragment is not :tab | :newline | :feed).map(spelling).join("")
   label = "Page {min(a, b)} of {max(a, b)}"
   rows = rows_for(text, columns, min(a, b), max(a, b))
   expect rows.size == height(Heading(text), columns, max(a, b))
@@ -54,11 +55,12 @@ test "a heading has all of its text and its number, inside the page's edges" (
 }
 
 test "padding after a heading changes none of its rows" (
-  pieces: List<Piece>,
+  fragments: List<Fragment>,
   are_wide: List<Bool>,
   columns: FewColumns,
 ) {
-  text = pieces.filter(piece => piece is not :tab | :newline | :feed).map(spelling).join("")
+  text =
+    fragments.filter(fragment => fragment is not :tab | :newline | :feed).map(spelling).join("")
   padding = are_wide.map(is_wide => if is_wide { "\u{3000}" } else { " " }).join("")
   expect rows_for(text + padding, columns, 1, 1) == rows_for(text, columns, 1, 1)
 }

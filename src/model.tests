@@ -3,7 +3,7 @@
 import unicode
 
 // What generated documents are made of.
-pub type Piece =
+pub type Fragment =
   | letter
   | word
   | long_word
@@ -17,7 +17,7 @@ pub type Piece =
   | newline
   | feed
 
-pub table spelling(piece: Piece) -> Str {
+pub table spelling(fragment: Fragment) -> Str {
   :letter     => "a"
   :word       => "bcd"
   :long_word  => "efghijklmnopqrstuvwxyz"

@@ -16,7 +16,7 @@ import ./ticket { Agreement, Ticket }
 
 const bye = "OK bye\n"
 
-const max_line_size = 64 << 10
+const max_line_bytes = 64 << 10
 
 // What a caller may send beyond a reply that it hasn't read. That's room for any one job.
 const max_sent_ahead = 12 << 20
@@ -32,7 +32,7 @@ const max_unread_time = max_sending_time + max_silence
 test "the longest job can be sent ahead, whatever its settings" {
   for settings in each(Printer.all).abilities() {
     most_lines = document.max_pages * (document.page_size(settings).rows + 1)
-    expect document.max_size + 2 * most_lines + 14 * (max_line_size + 2) + 1000 <= max_sent_ahead
+    expect document.max_bytes + 2 * most_lines + 14 * (max_line_bytes + 2) + 1000 <= max_sent_ahead
   }
 }
 
@@ -42,8 +42,11 @@ pub const options: listener.Options = listener.Options {
   idle_timeout: max_silence,
   request_read_timeout: max_sending_time,
   write_timeout: max_unread_time,
-  memory_per_connection: 3 * document.max_size + max_sent_ahead,
-  limits: tasks.Limits { cpu: :per_slice(10s), memory: 6 * document.max_size + 3 * max_sent_ahead },
+  memory_per_connection: 3 * document.max_bytes + max_sent_ahead,
+  limits: tasks.Limits {
+    cpu: :per_slice(10s),
+    memory: 6 * document.max_bytes + 3 * max_sent_ahead,
+  },
 }
 
 // Any refusal ends the connection. A script may send its whole job without waiting for replies, and
@@ -70,7 +73,7 @@ pub fn handle_connection(edit connection: listener.Connection) {
   converse(edit connection) catch e {
     refusal = match e {
       Refusal(given) => given
-      listener.EndReason(:too_long) => Refusal(:too_large, "a line is over {max_line_size} bytes")
+      listener.EndReason(:too_long) => Refusal(:too_large, "a line is over {max_line_bytes} bytes")
       listener.EndReason(reason) => {
         // A caller that has closed its sending side may still read.
         if reason is :closed { end_replies(connection.socket) }
@@ -101,7 +104,7 @@ fn wait_for_delivery(socket: net.Conn) {
   var pause = 1ms
   while has_undelivered_replies(socket) and not listener.is_draining() {
     var discarded = List<u8>()
-    match tasks.limit_waits(pause, () => Net.read(socket, edit discarded, max_line_size)) {
+    match tasks.limit_waits(pause, () => Net.read(socket, edit discarded, max_line_bytes)) {
       :ok(_) | :timed_out => {}
       :closed if has_undelivered_replies(socket) and Net.peek(socket) is not :broken =>
         _ = tasks.sleep(pause)
@@ -123,7 +126,7 @@ fn discard_input(edit connection: listener.Connection, deadline: MonotonicTime) 
     var discarded = 0
     while discarded <= max_sent_ahead {
       connection.mark_idle()  // A shutdown doesn't wait for this.
-      discarded += connection.read_some(max_line_size).size
+      discarded += connection.read_some(max_line_bytes).size
     }
   }) catch _ {}  // The caller has had its error, and mustn't get another for how this ends.
 }
@@ -442,7 +445,7 @@ fn read_pages(edit connection: listener.Connection, page_size: PageSize) -> Docu
 
 // Returns none for the closing dot.
 fn read_document_line(edit connection: listener.Connection) -> List<u8>? {
-  var line = connection.read_line(max_line_size)
+  var line = connection.read_line(max_line_bytes)
   if line == "." { return none }
 
   // A leading dot is doubled, as in SMTP. One that a caller forgot to double is kept.
@@ -532,7 +535,7 @@ fn read_command(edit connection: listener.Connection) -> Command {
   }
 
   connection.mark_idle()
-  command.parse(connection.read_line(max_line_size))
+  command.parse(connection.read_line(max_line_bytes))
 }
 
 fn send(edit connection: listener.Connection, text: Str) {

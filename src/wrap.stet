@@ -36,7 +36,7 @@ pub spec fn unpadded(chars: [Char]) -> [Char] {
 // Replaces each tab with the spaces that reach the next tab stop.
 pub fn expand_tabs(line: Str) -> List<Char> {
   claim result == expanded(line.chars.remaining())
-  claim ink(result) == visible(line.chars.remaining())
+  claim ink(result) == without_spaces_or_tabs(line.chars.remaining())
   claim every char in result { char == ' ' or line.chars.remaining().has(char) }
 
   var chars = List<Char>(), column = 0
@@ -44,7 +44,8 @@ pub fn expand_tabs(line: Str) -> List<Char> {
   for char in line.chars {
     invariant done + _rest.chars.remaining() == line.chars.remaining()
     invariant chars == expanded(done) and column == width(chars)
-    invariant ink(chars) + visible(_rest.chars.remaining()) == visible(line.chars.remaining())
+    invariant ink(chars) + without_spaces_or_tabs(_rest.chars.remaining())
+      == without_spaces_or_tabs(line.chars.remaining())
 
     if char == '\t' {
       spaces = tab_width - column % tab_width
@@ -156,7 +157,9 @@ pub spec fn trimmed(chars: [Char]) -> [Char] {
 
 pub spec fn ink(chars: [Char]) -> [Char] { chars.filter(char => char != ' ') }
 
-pub spec fn visible(chars: [Char]) -> [Char] { chars.filter(char => char != ' ' and char != '\t') }
+pub spec fn without_spaces_or_tabs(chars: [Char]) -> [Char] {
+  chars.filter(char => char != ' ' and char != '\t')
+}
 
 // Returns how many characters go in the next row, which is only 0 if the first is a space.
 fn break_position(chars: [Char], columns: Columns) -> Size {

@@ -11,16 +11,16 @@ fn expect_models_replies(printer: model.Printer, requests: [model.Request], text
 }
 
 type Requests = List<model.Request> where it.size <= 8
-type Pieces = List<model.Piece> where it.size <= 40
+type Fragments = List<model.Fragment> where it.size <= 40
 
 test "a whole job gets the model's replies" (
   printer: model.Printer,
   requests: Requests,
-  pieces: Pieces,
+  fragments: Fragments,
 ) with scenarios {
   with_server(() => {
     // Repeating the text makes lines that wrap, and pages that fill up.
-    text = pieces.map(piece => model.spelling(piece)).join("")
+    text = fragments.map(fragment => model.spelling(fragment)).join("")
     expect_models_replies(printer, requests, "{text.repeat(5)}\n".repeat(4))
   })
 }
