@@ -1,14 +1,16 @@
 // Lays a document out in pages, a line at a time as it arrives.
 part proofs/document
 
+import ./line {
+  Line, form_feed, ink_of_line, ink_of_pieces, is_line_for, whole_rows, pieces_of, tab_width,
+  unwrapped, width_of_line,
+}
 import ./printer { Settings }
 import ./refusal { Refusal }
-import ./wrap { Columns }
+import ./wrap { Columns, chars_of }
 
 pub const max_bytes = 8 << 20
 pub const max_pages = 10_000
-
-pub const form_feed = '\u{c}'
 
 pub type Rows = Int where it >= 1
 pub data PageSize { columns: Columns, rows: Rows }
@@ -50,8 +52,6 @@ spec fn fits_paper(columns: Int, rows: Int, settings: Settings) -> Bool {
 // Each row of a page ends in a newline.
 pub type Page = Text
 
-pub spec fn chars_of(text: Str) -> [Char] { text.chars.remaining() }
-
 spec fn split_rows(chars: [Char]) -> [List<Char>] { chars.split_where(char => char == '\n') }
 spec fn has_whole_rows(page: Str) -> Bool { page.is_empty() or chars_of(page).last() == '\n' }
 
@@ -65,55 +65,11 @@ pub spec fn all_rows(pages: [Page]) -> [List<Char>] { pages.flat_map(page => row
 
 pub spec fn ink_of_rows(rows: [List<Char>]) -> [Char] { rows.flat_map(row => wrap.ink(row)) }
 
-// What a line that was sent has to leave on the paper: all but its padding, spaces, tabs and form
-// feeds. So an ideographic space has to be kept if any text follows it in its piece.
-pub spec fn ink_of_line(bytes: [u8]) -> [Char] { ink_of_pieces(pieces_of(bytes)) }
-
-spec fn ink_of_pieces(pieces: [List<u8>]) -> [Char] {
-  pieces.flat_map(piece => ink_of_piece(piece))
-}
-
-spec fn ink_of_piece(piece: [u8]) -> [Char] {
-  text = piece.utf8() else return []
-  wrap.without_spaces_or_tabs(wrap.unpadded(chars_of(text)))
-}
-
-// The pieces of a line between its form feeds.
-pub spec fn pieces_of(line: [u8]) -> [List<u8>] { line.parts(form_feed) }
-
-// A piece as it's printed if it isn't wrapped.
-spec fn whole_row(piece: [u8]) -> [Char] {
-  text = piece.utf8() else return []
-  wrap.trimmed(wrap.expanded(wrap.unpadded(chars_of(text))))
-}
-
-pub spec fn widest_piece(pieces: [List<u8>]) -> Int {
-  claim result >= 0
-
-  last = pieces.last() else return 0
-  max(widest_piece(pieces[..pieces.size - 1]), wrap.width(whole_row(last)))
-}
-
-pub spec fn width_of_line(line: [u8]) -> Int { widest_piece(pieces_of(line)) }
-
 pub spec fn greatest_width(lines: [List<u8>]) -> Int {
   claim result >= 0 and every line in lines { width_of_line(line) <= result }
 
   last = lines.last() else return 0
   max(greatest_width(lines[..lines.size - 1]), width_of_line(last))
-}
-
-// One row for each piece, unless it's blank and beside a form feed.
-spec fn whole_rows(pieces: [List<u8>], has_form_feed: Bool) -> [List<Char>] {
-  pieces.flat_map(piece => if has_form_feed and whole_row(piece).is_empty() {
-    []
-  } else {
-    [whole_row(piece)]
-  })
-}
-
-pub spec fn unwrapped(line: [u8]) -> [List<Char>] {
-  whole_rows(pieces_of(line), pieces_of(line).size > 1)
 }
 
 // Whether these rows have all of the lines' text and no other, and have each line whole if all fit.
@@ -180,37 +136,21 @@ pub fn Paginator.add_line(edit self, bytes: [u8]) fails Refusal {
   claim if succeeds { bytes.utf8() is not none and @has_added(bytes, old self) }
   claim if fails Refusal(refusal) { refusal.code is :bad_text | :too_large }
 
-  text = accept_line(edit @byte_count, bytes)
-  pieces = text.split(form_feed).list()
-  var width = 0
+  Line { pieces, width } = accept_line(edit @byte_count, bytes)
   for at, piece in pieces {
     invariant @page_size == old @page_size and @rows() == (old self).rows() + rows_wrapped()
     invariant ink_of_rows(@rows())
       == ink_of_rows((old self).rows()) + ink_of_pieces(pieces_of(bytes)[..at])
     invariant @overflow == old @overflow
-    invariant if widest_piece(pieces_of(bytes)[..at]) <= @page_size.columns {
-      width <= @page_size.columns
-        and @rows() == (old self).rows() + whole_rows(pieces_of(bytes)[..at], pieces.size > 1)
-    } else {
-      width == widest_piece(pieces_of(bytes)[..at])
+    invariant if width <= @page_size.columns {
+      @rows() == (old self).rows() + whole_rows(pieces_of(bytes)[..at], pieces.size > 1)
     }
 
     if at > 0 { @end_page() }
 
     // A form feed with only padding beside it doesn't leave an empty row.
-    chars = wrap.expand_tabs(wrap.without_padding(piece))
-    prove ink_of_pieces(pieces_of(bytes)[..at + 1])
-      == ink_of_pieces(pieces_of(bytes)[..at]) + wrap.ink(chars)
-    if pieces.size > 1 and chars.is_empty() { continue }
-
-    proof has_no_newline(piece)
-    rows = wrap.into_rows(chars, @page_size.columns)
-    @add_rows(rows)
-
-    // A piece that stayed whole isn't too wide, so most don't have to be measured again.
-    if rows[0] != wrap.without_trailing_spaces(chars) {
-      width = max(width, wrap.columns_needed(chars))
-    }
+    if pieces.size > 1 and piece.chars.is_empty() { continue }
+    @add_rows(wrap.into_rows(piece.chars, @page_size.columns))
   }
 
   if width > @page_size.columns {
@@ -299,17 +239,21 @@ fn Paginator.end_page(edit self) fails Refusal {
   @open_rows = 0
 }
 
-// Returns a line's text, and adds its bytes to the document's count.
-pub fn accept_line(edit byte_count: Size, bytes: [u8]) -> Str fails Refusal {
-  claim if succeeds { result.bytes == bytes and not result.has('\n') }
+// Checks a line as it was sent, and adds its bytes to the document's count.
+pub fn accept_line(edit byte_count: Size, bytes: [u8]) -> Line fails Refusal {
+  claim if succeeds {
+    bytes.utf8() is not none and not bytes.has('\n') and is_line_for(result, bytes)
+  }
+
+  claim if fails Refusal(refusal) { refusal.code is :bad_text | :too_large }
 
   // A tab counts at its widest, so that the limit also bounds the memory that the pages take.
-  byte_count += bytes.size + 1 + bytes.count(byte => byte == '\t') * (wrap.tab_width - 1)
+  byte_count += bytes.size + 1 + bytes.count(byte => byte == '\t') * (tab_width - 1)
   if byte_count > max_bytes {
     fail Refusal(:too_large, "the document is over {max_bytes} bytes")
   }
 
-  printable_text(bytes)
+  Line(printable_text(bytes))
 }
 
 fn printable_text(bytes: [u8]) -> Str fails Refusal {

@@ -2,8 +2,8 @@
 import tasks
 import ./document { Document, PageSize, Paginator, WidestLine }
 import ./heading { Heading, fits_under, height, height_grows, room_under }
+import ./line { width_of_line }
 import ./refusal { Refusal }
-import ./wrap
 
 pub type Draft {
   // Each line ends in a newline. There can be millions, which in a list would take far more memory.
@@ -26,11 +26,10 @@ spec fn lines_in(text: [u8]) -> [List<u8>] {
 pub spec fn is_widest_of(widest: WidestLine, lines: [List<u8>]) -> Bool {
   widest.columns == document.greatest_width(lines)
     and (lines.is_empty()
-      or lines.get(widest.number - 1) is some(line)
-        and document.width_of_line(line) == widest.columns)
+      or lines.get(widest.number - 1) is some(line) and width_of_line(line) == widest.columns)
     and (widest.columns > 0 or widest.number == 1)
     and every at in 0..min(widest.number - 1, lines.size) {
-      document.width_of_line(lines[at]) < widest.columns
+      width_of_line(lines[at]) < widest.columns
     }
 }
 
@@ -44,15 +43,7 @@ pub fn Draft.new() -> Draft {
 pub fn Draft.add_line(edit self, bytes: [u8]) fails Refusal {
   claim if succeeds { @lines() == (old self).lines() + [bytes] }
 
-  text = document.accept_line(edit @byte_count, bytes)
-  var columns = 0
-  pieces = text.split(document.form_feed).list()
-  for at, piece in pieces {
-    invariant columns == document.widest_piece(document.pieces_of(bytes)[..at])
-
-    columns = max(columns, wrap.columns_needed(wrap.expand_tabs(wrap.without_padding(piece))))
-  }
-
+  columns = document.accept_line(edit @byte_count, bytes).width
   @line_count += 1
   if columns > @widest.columns { @widest = WidestLine { number: @line_count, columns } }
   proof ends_another_line(@text, bytes)

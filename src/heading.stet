@@ -1,16 +1,17 @@
 // The rows that start each page of a job: the caller's text, the page's number and an empty row.
 part proofs/heading
 
-import ./document { Page, PageSize, chars_of }
+import ./document { Page, PageSize }
+import ./line { unpadded, without_padding }
 import ./refusal { Refusal }
-import ./wrap { Columns }
+import ./wrap { Columns, chars_of }
 
 pub type Heading { pub readonly text: List<Char> }
   claim not @text.has('\n')
 
 pub fn Heading.new(bytes: [u8]) -> Heading fails Refusal {
   claim if succeeds {
-    bytes.utf8() is some(sent) and result.text == wrap.unpadded(chars_of(sent))
+    bytes.utf8() is some(sent) and result.text == unpadded(chars_of(sent))
   }
 
   text = bytes.utf8() else fail Refusal(:bad_text, "the heading isn't UTF-8")
@@ -18,7 +19,7 @@ pub fn Heading.new(bytes: [u8]) -> Heading fails Refusal {
     fail Refusal(:bad_text, "the heading has the control character 0x{Int(char).hex(2)}")
   }
 
-  Heading { text: wrap.without_padding(text).char_list() }
+  Heading { text: without_padding(text).char_list() }
 }
 
 // The rows at the top of one page.
@@ -46,7 +47,7 @@ pub fn Heading.rows(self, columns: Columns, number: Size, page_count: Size) -> L
   last = rows.remove(rows.size - 1)
   prove wrapped == rows + [last]
   label = page_label(number, page_count)
-  gap = Size(columns - wrap.columns_needed(last) - label.size)
+  gap = Size(columns - wrap.measure(last) - label.size)
   prove wrap.ink(List.filled(gap, ' ')) == []
   proof wrap.spaces_add_width(last, gap)
   proof ascii_adds_width(last + List.filled(gap, ' '), label)
@@ -96,7 +97,7 @@ fn Heading.text_rows(self, columns: Columns, page_count: Size) -> List<List<Char
 
   var rows = wrap.into_rows(@text, columns)
   longest_label = page_label(page_count, page_count)
-  if wrap.columns_needed(rows[rows.size - 1]) + 1 + longest_label.size > columns { rows.push([]) }
+  if wrap.measure(rows[rows.size - 1]) + 1 + longest_label.size > columns { rows.push([]) }
   rows
 }
 

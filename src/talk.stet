@@ -7,6 +7,7 @@ import ./document { Document, PageSize, Paginator }
 import ./draft { Draft }
 import ./heading { Heading, fits_under, height, height_grows, room_under }
 import ./job { Copies, Job }
+import ./line { unwrapped }
 import ./printer { Choice, Printer, Settings }
 import ./ranges { Range }
 import ./refusal { Refusal }
@@ -379,7 +380,7 @@ fn read_document(
 
   // With FIT, no line is wrapped.
   claim if succeeds and must_fit {
-    document.all_rows(result.1.pages) == lines_received().flat_map(line => document.unwrapped(line))
+    document.all_rows(result.1.pages) == lines_received().flat_map(line => unwrapped(line))
       and result.1.overflow.line_count == 0
   }
 

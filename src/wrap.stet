@@ -1,80 +1,10 @@
 // Wraps a line of text into rows that fit on a page.
 import unicode
 
-pub const tab_width = 8
-
 const emoji_selector = '\u{fe0f}'
 
 // The widest character takes two columns.
 pub type Columns = Int where it >= 2
-
-// Drops the spaces, tabs and ideographic spaces that follow the text.
-pub fn without_padding(line: Str) -> Str {
-  claim result.chars.remaining() == unpadded(line.chars.remaining())
-
-  var kept = line
-  loop {
-    invariant unpadded(kept.chars.remaining()) == unpadded(line.chars.remaining())
-
-    var shorter = kept
-    last = shorter.next_back() else return kept
-    prove kept.bytes == shorter.bytes + kept[shorter.size..].bytes
-    prove kept[shorter.size..].chars.remaining() == [last]
-    if last is not ' ' | '\t' | '\u{3000}' { return kept }
-    kept = shorter
-  }
-}
-
-pub spec fn unpadded(chars: [Char]) -> [Char] {
-  claim result.size <= chars.size and result == chars[..result.size]
-  claim result.last() is not some(' ' | '\t' | '\u{3000}')
-
-  is_padded = chars.last() is some(' ' | '\t' | '\u{3000}')
-  if is_padded { unpadded(chars[..chars.size - 1]) } else { chars }
-}
-
-// Replaces each tab with the spaces that reach the next tab stop.
-pub fn expand_tabs(line: Str) -> List<Char> {
-  claim result == expanded(line.chars.remaining())
-  claim ink(result) == without_spaces_or_tabs(line.chars.remaining())
-  claim every char in result { char == ' ' or line.chars.remaining().has(char) }
-
-  var chars = List<Char>(), column = 0
-  spec var done: [Char] = []
-  for char in line.chars {
-    invariant done + _rest.chars.remaining() == line.chars.remaining()
-    invariant chars == expanded(done) and column == width(chars)
-    invariant ink(chars) + without_spaces_or_tabs(_rest.chars.remaining())
-      == without_spaces_or_tabs(line.chars.remaining())
-
-    if char == '\t' {
-      spaces = tab_width - column % tab_width
-      proof spaces_add_width(chars, spaces)
-      chars.grow_by(spaces, ' ')
-      column += spaces
-    } else {
-      column += width_after(chars.last(), char)
-      chars.push(char)
-    }
-
-    spec done += [char]
-  }
-
-  chars
-}
-
-pub spec fn expanded(chars: [Char]) -> [Char] {
-  last = chars.last() else return []
-  before = expanded(chars[..chars.size - 1])
-  before + if last == '\t' { List.filled(8 - width(before) % 8, ' ') } else { [last] }
-}
-
-pub proof fn spaces_add_width(chars: [Char], count: Size) {
-  claim width(chars + List.filled(count, ' ')) == width(chars) + count
-  decreases count
-
-  if count > 0 { spaces_add_width(chars, count - 1) }
-}
 
 // Breaks the line at spaces, or inside a word that's wider than the page. The spaces at a break and
 // at the end are dropped, and the others are kept. A blank line gives one empty row.
@@ -114,20 +44,18 @@ pub fn into_rows(line: [Char], columns: Columns) -> List<List<Char>> {
   rows
 }
 
-// The columns that the line needs if it's to stay whole. The spaces at its end need none.
-pub fn columns_needed(line: [Char]) -> Size {
-  claim result == width(trimmed(line))
+pub fn measure(row: [Char]) -> Size {
+  claim result == width(row)
 
-  kept = without_trailing_spaces(line)
   var used = 0
-  for at, char in kept { used += width_after(kept[..at].last(), char) }
+  for at, char in row { used += width_after(row[..at].last(), char) }
 
   used
 }
 
 // The columns that a character adds to its row. An emoji selector has no width of its own, but it
 // makes a narrow symbol wide.
-fn width_after(previous: Char?, char: Char) -> Int {
+pub fn width_after(previous: Char?, char: Char) -> Int {
   widens = char == emoji_selector and previous is some(symbol) and unicode.char_width(symbol) == 1
   if widens { 1 } else { unicode.char_width(char) }
 }
@@ -138,6 +66,13 @@ pub spec fn width(chars: [Char]) -> Int {
   last = chars.last() else return 0
   before = chars[..chars.size - 1]
   width(before) + width_after(before.last(), last)
+}
+
+pub proof fn spaces_add_width(chars: [Char], count: Size) {
+  claim width(chars + List.filled(count, ' ')) == width(chars) + count
+  decreases count
+
+  if count > 0 { spaces_add_width(chars, count - 1) }
 }
 
 proof fn prefix_is_no_wider(chars: [Char], end: Size) {
@@ -155,11 +90,9 @@ pub spec fn trimmed(chars: [Char]) -> [Char] {
   if chars.last() == ' ' { trimmed(chars[..chars.size - 1]) } else { chars }
 }
 
-pub spec fn ink(chars: [Char]) -> [Char] { chars.filter(char => char != ' ') }
+pub spec fn chars_of(text: Str) -> [Char] { text.chars.remaining() }
 
-pub spec fn without_spaces_or_tabs(chars: [Char]) -> [Char] {
-  chars.filter(char => char != ' ' and char != '\t')
-}
+pub spec fn ink(chars: [Char]) -> [Char] { chars.filter(char => char != ' ') }
 
 // Returns how many characters go in the next row, which is only 0 if the first is a space.
 fn break_position(chars: [Char], columns: Columns) -> Size {
@@ -198,7 +131,8 @@ fn leading_spaces(chars: [Char]) -> Size {
   chars.find_where(char => char != ' ') else chars.size
 }
 
-pub fn without_trailing_spaces(chars: [Char]) -> [Char] {
+// Drops the spaces at a break. That isn't padding, so an ideographic space stays.
+fn without_trailing_spaces(chars: [Char]) -> [Char] {
   claim result == trimmed(chars)
   claim ink(result) == ink(chars) and width(result) <= width(chars)
 

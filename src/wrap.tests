@@ -1,5 +1,7 @@
+import ./line { expand_tabs }
+
 fn wrapped(line: Str, columns: Columns) -> List<Text> {
-  into_rows(expand_tabs(line), columns).map(row => Text.from_chars(row))
+  into_rows(expand_tabs(line).chars, columns).map(row => Text.from_chars(row))
 }
 
 test "breaks at the last space that fits" {

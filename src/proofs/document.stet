@@ -25,12 +25,6 @@ proof fn reads_back_row(page: [Char], row: [Char]) {
   }
 }
 
-proof fn has_no_newline(text: Str) {
-  require not text.has('\n')
-  claim not chars_of(text).has('\n')
-  decreases text.size
-}
-
 pub proof fn holds_one_more(before: Paginator, now: Paginator, lines: [List<u8>], line: [u8]) {
   require before.holds(lines), now.has_added(line, before), now.page_size == before.page_size
   claim now.holds(lines + [line])
