@@ -1,7 +1,6 @@
 // Holds a document that can't be laid out until all of it has arrived.
 import tasks
 import ./document { Document, PageSize, Paginator, WidestLine }
-import ./heading { Heading, fits_under, height, height_grows, room_under }
 import ./line { width_of_line }
 import ./refusal { Refusal }
 
@@ -49,30 +48,6 @@ pub fn Draft.add_line(edit self, bytes: [u8]) fails Refusal {
   proof ends_another_line(@text, bytes)
   @text.extend(bytes)
   @text.push('\n')
-}
-
-// A long heading can need one more row once the pages are counted, if their number has more digits.
-// That only makes more pages, so the heading goes on needing it.
-pub fn Draft.lay_out_under(self, heading: Heading?, size: PageSize) -> Document fails Refusal {
-  claim if succeeds {
-    document.is_layout_of(result, @lines(), size) and fits_under(result.pages, heading, size)
-  }
-
-  claim if succeeds {
-    any Draft.lay_out returned made { made == result }
-  }
-
-  claim if fails Refusal(refusal) { refusal.code is not :too_wide }
-
-  laid_out = @lay_out(room_under(heading, size, 1))
-  if height(heading, size.columns, laid_out.pages.size) <= height(heading, size.columns, 1) {
-    return laid_out
-  }
-
-  drop(laid_out)
-  again = @lay_out(room_under(heading, size, document.max_pages))
-  proof height_grows(heading, size.columns, again.pages.size, document.max_pages)
-  again
 }
 
 pub fn Draft.lay_out(self, page_size: PageSize) -> Document fails Refusal {

@@ -1,7 +1,7 @@
 // The rows that start each page of a job: the caller's text, the page's number and an empty row.
 part proofs/heading
 
-import ./document { Page, PageSize }
+import ./document
 import ./line { unpadded, without_padding }
 import ./refusal { Refusal }
 import ./wrap { Columns, chars_of }
@@ -63,32 +63,9 @@ spec fn ends_with(row: [Char], end: [Char]) -> Bool {
   end.size <= row.size and row[row.size - end.size..] == end
 }
 
-// Whether each of a document's pages stays inside the margins with the heading above it.
-pub spec fn fits_under(pages: [Page], heading: Heading?, size: PageSize) -> Bool {
-  every page in pages {
-    document.rows_of(page).size + height(heading, size.columns, pages.size) <= size.rows
-  }
-}
-
 // How many rows a heading takes, which is the same on each page of a document.
 pub fn height(heading: Heading?, columns: Columns, page_count: Size) -> Size {
   if heading is some(given) { given.text_rows(columns, page_count).size + 1 } else { 0 }
-}
-
-// The part of a page that's left for the document's rows.
-pub fn room_under(heading: Heading?, size: PageSize, page_count: Size) -> PageSize fails Refusal {
-  claim fails == (height(heading, size.columns, page_count) >= size.rows)
-  claim if succeeds {
-    result.columns == size.columns
-      and result.rows + height(heading, size.columns, page_count) == size.rows
-  }
-
-  rows = size.rows - height(heading, size.columns, page_count)
-  if rows < 1 {
-    fail Refusal(:too_large, "the heading leaves no room on the page")
-  }
-
-  PageSize { columns: size.columns, rows }
 }
 
 // Wraps the text so that its last row, which may be empty, has room for any page's number.

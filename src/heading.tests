@@ -21,13 +21,6 @@ test "text that's wider than the page is wrapped" {
     == ["Sales and other", "costs    Page 1 of 2", ""]
 }
 
-test "a heading has to leave a row for the document" {
-  size = PageSize { columns: 20, rows: 3 }
-  expect room_under(none, size, 9) == size
-  expect room_under(Heading("Sales Q4"), size, 9) == PageSize { columns: 20, rows: 1 }
-  expect room_under(Heading("Sales Q4"), size, 10) fails Refusal { code: :too_large, .. }
-}
-
 test "a heading is one line of text" {
   control = each("\t", "\u{c}", "\r", "\n", "\u{0}", "\u{1b}", "\u{85}", "\u{2028}")
   expect Heading("a{control}b") fails Refusal { code: :bad_text, .. }

@@ -5,13 +5,14 @@ import server/listener
 import ./command { Command }
 import ./document { Document, PageSize, Paginator }
 import ./draft { Draft }
-import ./heading { Heading, fits_under, height, height_grows, room_under }
+import ./heading { Heading }
 import ./job { Copies, Job }
 import ./line { unwrapped }
 import ./printer { Choice, Printer, Settings }
 import ./ranges { Range }
 import ./refusal { Refusal }
 import ./reply
+import ./room { fits_under }
 import ./sheets { Sheet }
 import ./ticket { Agreement, Ticket }
 
@@ -394,19 +395,17 @@ fn read_document(
   if must_fit {
     held = read_draft(edit connection)
     agreement = ticket.fit(held.widest)
-    return (agreement, held.lay_out_under(heading, document.page_size(agreement.settings)))
+    return (agreement, room.lay_out(held, heading, document.page_size(agreement.settings)))
   }
 
   agreement = ticket.negotiate()
   size = document.page_size(agreement.settings)
-  room = room_under(heading, size, 1)
-  if height(heading, size.columns, document.max_pages) == height(heading, size.columns, 1) {
-    laid_out = read_pages(edit connection, room)
-    proof height_grows(heading, size.columns, laid_out.pages.size, document.max_pages)
-    (agreement, laid_out)
-  } else {
-    (agreement, read_draft(edit connection).lay_out_under(heading, size))
+  laid_out = match room.known_in_advance(heading, size) {
+    some(known) => read_pages(edit connection, known)
+    none => room.lay_out(read_draft(edit connection), heading, size)
   }
+
+  (agreement, laid_out)
 }
 
 fn read_draft(edit connection: listener.Connection) -> Draft {
