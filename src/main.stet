@@ -9,6 +9,9 @@ import tasks
 import server/listener
 import ./reply
 import ./talk
+import ./talk/closing
+import ./talk/limits
+import ./talk/wire
 
 // The claims on these functions cover every sheet, since there's no other way to produce one.
 claim never uses reply.layout except [talk.send_sheet]
@@ -16,7 +19,7 @@ claim never uses talk.send_sheet except [talk.print]
 claim never uses talk.print except [talk.take_job]
 
 // Likewise, every line is read as a command or as part of a document.
-claim never uses listener.Connection.read_line except [talk.read_command, talk.read_document_line]
+claim never uses listener.Connection.read_line except [wire.read_command, wire.read_document_line]
 
 // `send` doesn't read while it waits, so it and a caller that's still sending would wait forever.
 claim never uses listener.Connection.send except [listener.Connection.send_while_reading]
@@ -26,7 +29,7 @@ data Options is cli.Cli {
 }
 
 // The listener gives half of the memory to connections, and there has to be room for one.
-const min_memory = 2 * talk.options.memory_per_connection
+const min_memory = 2 * limits.options.memory_per_connection
 
 // The exit code is 2 for a bad option, and 1 for any other failure.
 fn main() {
@@ -37,14 +40,14 @@ fn main() {
   }
 
   // Unless it's given a number, a full listener still takes a caller from a new address.
-  max_connections = talk.options.effective_max_connections()
+  max_connections = limits.options.effective_max_connections()
   has_listened = listener.serve(
     address.host,
     address.port,
-    listener.Options { ..talk.options, max_connections },
+    listener.Options { ..limits.options, max_connections },
     port => Console.line("listening on {address.line_with_port(port)}"),
     connection => talk.handle_connection(edit connection),
-    talk.send_goodbye,
+    closing.send_goodbye,
   )
   if not has_listened { tasks.quit(1) }
 }

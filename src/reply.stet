@@ -6,6 +6,8 @@ import ./refusal { Refusal }
 import ./sheets { Sheet, Slot }
 import ./ticket { Dropped }
 
+pub const bye = "OK bye\n"
+
 pub fn error(refusal: Refusal) -> Text { "ERROR {refusal.code.name} {refusal.message}\n" }
 
 pub fn printers() -> Text {

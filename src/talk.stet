@@ -1,5 +1,4 @@
 // Handles one connection.
-import net
 import tasks
 import server/listener
 import ./command { Command }
@@ -14,42 +13,10 @@ import ./refusal { Refusal }
 import ./reply
 import ./room { fits_under }
 import ./sheets { Sheet }
+import ./talk/closing { discard_input, end_replies }
+import ./talk/limits { max_line_bytes, max_sending_time }
+import ./talk/wire { has_whole_document, lines_received, read_command, read_document_line, send }
 import ./ticket { Agreement, Ticket }
-
-const bye = "OK bye\n"
-
-const max_line_bytes = 64 << 10
-
-// What a caller may send beyond a reply that it hasn't read. That's room for any one job.
-const max_sent_ahead = 12 << 20
-
-const max_silence = 1m
-const max_sending_time = 5m
-
-// A caller may take its time over sending the next job, and then over starting to read.
-const max_unread_time = max_sending_time + max_silence
-
-// Beyond the document's size, each line may be sent with a CR and a doubled dot. A page has a line
-// for each row at most, and one for a form feed. What's left over is for the job's commands.
-test "the longest job can be sent ahead, whatever its settings" {
-  for settings in each(Printer.all).abilities() {
-    most_lines = document.max_pages * (document.page_size(settings).rows + 1)
-    expect document.max_bytes + 2 * most_lines + 14 * (max_line_bytes + 2) + 1000 <= max_sent_ahead
-  }
-}
-
-pub const options: listener.Options = listener.Options {
-  shutdown_timeout: 4s,
-  files_per_connection: 0,
-  idle_timeout: max_silence,
-  request_read_timeout: max_sending_time,
-  write_timeout: max_unread_time,
-  memory_per_connection: 3 * document.max_bytes + max_sent_ahead,
-  limits: tasks.Limits {
-    cpu: :per_slice(10s),
-    memory: 6 * document.max_bytes + 3 * max_sent_ahead,
-  },
-}
 
 // Any refusal ends the connection. A script may send its whole job without waiting for replies, and
 // the rest mustn't run without the line that was refused.
@@ -92,47 +59,6 @@ pub fn handle_connection(edit connection: listener.Connection) {
   end_replies(connection.socket)
 }
 
-// Linux soon gives up on the replies of a closed socket, so this keeps it open until they arrive.
-fn end_replies(socket: net.Conn) {
-  // If the caller may have closed its side, nothing would cut the wait short. So it sees the end
-  // afterward, or it could call again and find its old connection in the way.
-  if Net.peek(socket) is :quiet { Net.shutdown(socket) }
-  tasks.limit_waits(max_unread_time, () => wait_for_delivery(socket))
-  Net.shutdown(socket)
-}
-
-// This discards any input, since the caller may not read until it has sent everything.
-fn wait_for_delivery(socket: net.Conn) {
-  var pause = 1ms
-  while has_undelivered_replies(socket) and not listener.is_draining() {
-    var discarded = List<u8>()
-    match tasks.limit_waits(pause, () => Net.read(socket, edit discarded, max_line_bytes)) {
-      :ok(_) | :timed_out => {}
-      :closed if has_undelivered_replies(socket) and Net.peek(socket) is not :broken =>
-        _ = tasks.sleep(pause)
-      else => return
-    }
-
-    pause = min(pause * 2, 50ms)
-  }
-}
-
-// A caller's machine is slow to acknowledge the goodbye, and the end of the replies, which counts
-// as a byte. Waiting for just those would keep the next caller out of a full server.
-fn has_undelivered_replies(socket: net.Conn) -> Bool { Net.unacked_bytes(socket) > bye.size + 1 }
-
-// Reads the rest of a job that was refused. If any of it reached a closed socket, the connection
-// would be reset, and the caller would lose the replies that it hasn't read.
-fn discard_input(edit connection: listener.Connection, deadline: MonotonicTime) {
-  tasks.limit_waits(deadline - Clock.monotonic(), () => {
-    var discarded = 0
-    while discarded <= max_sent_ahead {
-      connection.mark_idle()  // A shutdown doesn't wait for this.
-      discarded += connection.read_some(max_line_bytes).size
-    }
-  }) catch _ {}  // The caller has had its error, and mustn't get another for how this ends.
-}
-
 fn converse(edit connection: listener.Connection) {
   claim before take_job(_, printer) { last read_command returned :printer(printer) }
 
@@ -140,7 +66,7 @@ fn converse(edit connection: listener.Connection) {
     match read_command(edit connection) {
       :list_printers => send(edit connection, reply.printers())
       :printer(printer) => take_job(edit connection, printer)
-      :quit => return send(edit connection, bye)
+      :quit => return send(edit connection, reply.bye)
       else => fail Refusal(:out_of_order, "expected PRINTERS, PRINTER or QUIT")
     }
   }
@@ -443,33 +369,6 @@ fn read_pages(edit connection: listener.Connection, page_size: PageSize) -> Docu
   }
 }
 
-// Returns none for the closing dot.
-fn read_document_line(edit connection: listener.Connection) -> List<u8>? {
-  var line = connection.read_line(max_line_bytes)
-  if line == "." { return none }
-
-  // A leading dot is doubled, as in SMTP. One that a caller forgot to double is kept.
-  if line.starts_with("..") { line.remove(0) }
-  line
-}
-
-// Reading went on to the closing dot, and no line was left out because it couldn't be read.
-spec fn has_whole_document() -> Bool {
-  listener.Connection.read_line never failed
-    and last listener.Connection.read_line returned line
-    and line == "."
-}
-
-spec fn lines_received() -> [List<u8>] {
-  listener.Connection.read_line.calls.flat_map(call => lines_sent(call.result else []))
-}
-
-// The closing dot and the first of two leading dots are the protocol's, and not the document's.
-spec fn lines_sent(line: [u8]) -> [List<u8>] {
-  is_escaped = line.size >= 2 and line[0] == '.' and line[1] == '.'
-  if line == "." { [] } else if is_escaped { [line[1..]] } else { [line] }
-}
-
 // Sends the copies one after another. Only one sheet's text is held at a time.
 fn print(edit connection: listener.Connection, confirmed: Job) {
   claim if succeeds {
@@ -524,32 +423,4 @@ fn send_sheet(
   // Sending never waits for a caller that reads quickly, so the others need to be given a turn.
   if not tasks.yield_now() { fail listener.EndReason.aborted }
   send(edit connection, reply.layout(number, copy_number, sheet, job))
-}
-
-fn read_command(edit connection: listener.Connection) -> Command {
-  // No line is skipped, and none is taken for another command.
-  claim if succeeds {
-    listener.Connection.read_line.calls.size == 1
-      and last listener.Connection.read_line returned line
-      and command.parse(line) == result
-  }
-
-  connection.mark_idle()
-  command.parse(connection.read_line(max_line_bytes))
-}
-
-fn send(edit connection: listener.Connection, text: Str) {
-  connection.send_while_reading(text, max_sent_ahead)
-}
-
-// The listener calls this when it ends a connection itself. A line that's too long never gets here.
-pub fn send_goodbye(socket: net.Conn, reason: listener.EndReason) {
-  refusal = match reason {
-    :full => Refusal(:busy, "try again later")
-    :idle => Refusal(:timeout, "waited too long for input")
-    :draining => Refusal(:shutting_down, "try again later")
-    :too_long | :stopped(_) | :closed | :aborted => return
-  }
-
-  _ = Net.write(socket, reply.error(refusal))
 }
