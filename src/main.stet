@@ -11,12 +11,13 @@ import ./reply
 import ./talk
 import ./talk/closing
 import ./talk/limits
+import ./talk/printing
 import ./talk/wire
 
 // The claims on these functions cover every sheet, since there's no other way to produce one.
-claim never uses reply.layout except [talk.send_sheet]
-claim never uses talk.send_sheet except [talk.print]
-claim never uses talk.print except [talk.take_job]
+claim never uses reply.layout except [printing.send_sheet]
+claim never uses printing.send_sheet except [printing.print]
+claim never uses printing.print except [talk.take_job]
 
 // Likewise, every line is read as a command or as part of a document.
 claim never uses listener.Connection.read_line except [wire.read_command, wire.read_document_line]
