@@ -7,9 +7,9 @@ import ./ranges
 import ./refusal { Refusal }
 import ./reply
 import ./room { fits_under }
-import ./talk/closing { discard_input, end_replies }
+import ./talk/closing { Ending }
 import ./talk/intake { read_document }
-import ./talk/limits { max_line_bytes, max_sending_time }
+import ./talk/limits { max_line_bytes }
 import ./talk/order { Order, read_order }
 import ./talk/printing { print }
 import ./talk/wire { read_command, send }
@@ -25,45 +25,44 @@ pub fn handle_connection(edit connection: listener.Connection) {
       and take_job never failed
   }
 
-  // The claims below are about the first two calls, so nothing else may read or write until the
-  // last command has run.
+  // The other claims see input as calls of `read_line`, and replies as calls of
+  // `send_while_reading`. So only closing may use the socket in another way, after the last
+  // command.
   claim never uses network except [
     listener.Connection.read_line,
     listener.Connection.send_while_reading,
-    end_replies,
-    discard_input,
+    closing.end_replies,
+    closing.discard_input,
   ]
 
-  claim before read_command(_) { end_replies never called and discard_input never called }
-
-  converse(edit connection) catch e {
-    refusal = match e {
-      Refusal(given) => given
-      listener.EndReason(:too_long) => Refusal(:too_large, "a line is over {max_line_bytes} bytes")
-      listener.EndReason(reason) => {
-        // A caller that has closed its sending side may still read.
-        if reason is :closed { end_replies(connection.socket) }
-        fail reason
-      }
-    }
-
-    deadline = Clock.monotonic() + max_sending_time
-    send(edit connection, reply.error(refusal))
-    end_replies(connection.socket)
-    return discard_input(edit connection, deadline)
+  claim before read_command(_) {
+    closing.end_replies never called and closing.discard_input never called
   }
 
-  end_replies(connection.socket)
+  ending = converse(edit connection) catch e {
+    match e {
+      Refusal(refusal) => :refused(refusal)
+      listener.EndReason(:too_long) =>
+        :refused(Refusal(:too_large, "a line is over {max_line_bytes} bytes"))
+      listener.EndReason(:closed) => :end_of_input
+      listener.EndReason(reason) => fail reason  // The listener ends it, with `send_goodbye`.
+    }
+  }
+
+  closing.close(edit connection, ending)
 }
 
-fn converse(edit connection: listener.Connection) {
+fn converse(edit connection: listener.Connection) -> Ending {
   claim before take_job(_, printer) { last read_command returned :printer(printer) }
 
   loop {
     match read_command(edit connection) {
       :list_printers => send(edit connection, reply.printers())
       :printer(printer) => take_job(edit connection, printer)
-      :quit => return send(edit connection, reply.bye)
+      :quit => {
+        send(edit connection, reply.bye)
+        return :quit
+      }
       else => fail Refusal(:out_of_order, "expected PRINTERS, PRINTER or QUIT")
     }
   }

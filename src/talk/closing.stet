@@ -4,10 +4,25 @@ import tasks
 import server/listener
 import ../refusal { Refusal }
 import ../reply
-import ./limits { max_line_bytes, max_sent_ahead, max_unread_time }
+import ./limits { max_line_bytes, max_sending_time, max_sent_ahead, max_unread_time }
+import ./wire { send }
+
+// The endings after which a caller may still read, even one that has closed its sending side.
+pub type Ending = quit | end_of_input | refused(Refusal)
+
+pub fn close(edit connection: listener.Connection, ending: Ending) {
+  deadline = Clock.monotonic() + max_sending_time
+  if ending is :refused(refusal) { send(edit connection, reply.error(refusal)) }
+  end_replies(connection.socket)
+  match ending {
+    :quit => {}
+    :end_of_input => fail listener.EndReason.closed
+    :refused(_) => discard_input(edit connection, deadline)
+  }
+}
 
 // Linux soon gives up on the replies of a closed socket, so this keeps it open until they arrive.
-pub fn end_replies(socket: net.Conn) {
+fn end_replies(socket: net.Conn) {
   // If the caller may have closed its side, nothing would cut the wait short. So it sees the end
   // afterward, or it could call again and find its old connection in the way.
   if Net.peek(socket) is :quiet { Net.shutdown(socket) }
@@ -39,7 +54,7 @@ fn has_undelivered_replies(socket: net.Conn) -> Bool {
 
 // Reads the rest of a job that was refused. If any of it reached a closed socket, the connection
 // would be reset, and the caller would lose the replies that it hasn't read.
-pub fn discard_input(edit connection: listener.Connection, deadline: MonotonicTime) {
+fn discard_input(edit connection: listener.Connection, deadline: MonotonicTime) {
   tasks.limit_waits(deadline - Clock.monotonic(), () => {
     var discarded = 0
     while discarded <= max_sent_ahead {
