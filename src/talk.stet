@@ -8,7 +8,7 @@ import ./refusal { Refusal }
 import ./reply
 import ./room { fits_under }
 import ./talk/closing { Ending }
-import ./talk/intake { read_document }
+import ./talk/intake { Settled, read_document }
 import ./talk/limits { max_line_bytes }
 import ./talk/order { Order, read_order }
 import ./talk/printing { print }
@@ -121,9 +121,9 @@ fn take_job(edit connection: listener.Connection, printer: Printer) {
   claim read_document.calls.size <= 1
   claim before reply.quote(quoted) {
     any read_document returned settled {
-      settled.0 == quoted.agreement
-        and settled.1.pages == quoted.pages
-        and settled.1.overflow == quoted.overflow
+      settled.agreement == quoted.agreement
+        and settled.laid_out.pages == quoted.pages
+        and settled.laid_out.overflow == quoted.overflow
     }
   }
 
@@ -155,7 +155,7 @@ fn take_job(edit connection: listener.Connection, printer: Printer) {
     read_order(edit connection, printer) else return send(edit connection, "OK canceled\n")
 
   send(edit connection, "OK send the document, and then a line with only a dot\n")
-  (agreement, laid_out) = read_document(edit connection, ticket, must_fit, heading)
+  Settled { agreement, laid_out } = read_document(edit connection, ticket, must_fit, heading)
 
   quoted = Job(agreement, laid_out, heading, wanted, copies)
   send(edit connection, reply.quote(quoted))

@@ -10,6 +10,9 @@ import ../room { fits_under }
 import ../ticket { Agreement, Ticket }
 import ./wire { has_whole_document, lines_received, read_document_line }
 
+// A job's settings, and its document as it's laid out for them.
+pub data Settled { agreement: Agreement, laid_out: Document }
+
 // Settles the job's settings, and lays its document out for them. FIT has to wait for the whole
 // document, and so does a heading whose height depends on the number of pages. Any other job is
 // refused as soon as it has too many pages.
@@ -18,45 +21,52 @@ pub fn read_document(
   ticket: Ticket,
   must_fit: Bool,
   heading: Heading?,
-) -> (Agreement, Document) {
+) -> Settled {
   claim if succeeds { has_whole_document() }
   claim if succeeds {
-    fits_under(result.1.pages, heading, document.page_size(result.0.settings))
+    fits_under(result.laid_out.pages, heading, document.page_size(result.agreement.settings))
   }
 
   // The pages come from one of these, and each claims to keep every row that it wraps.
   claim if succeeds {
-    (any read_pages returned made { made == result.1 })
-      or any Draft.lay_out returned made { made == result.1 }
+    (any read_pages returned made { made == result.laid_out })
+      or any Draft.lay_out returned made { made == result.laid_out }
   }
 
   claim if succeeds {
-    document.is_layout_of(result.1, lines_received(), document.page_size(result.0.settings))
+    document.is_layout_of(
+      result.laid_out,
+      lines_received(),
+      document.page_size(result.agreement.settings),
+    )
   }
 
   // This repeats part of the claim above, in the form that take_job's proof is quickest with.
   claim if succeeds {
-    every page in result.1.pages { document.fits(page, document.page_size(result.0.settings)) }
+    every page in result.laid_out.pages {
+      document.fits(page, document.page_size(result.agreement.settings))
+    }
   }
 
   claim if succeeds {
     every choice in ticket.preferred {
-      result.0.settings.meets(choice) != result.0.dropped.map(dropped => dropped.choice).has(choice)
+      result.agreement.settings.meets(choice)
+        != result.agreement.dropped.map(dropped => dropped.choice).has(choice)
     }
   }
 
   claim if succeeds {
     if must_fit {
-      ticket.is_best_fit(result.0, document.greatest_width(lines_received()))
+      ticket.is_best_fit(result.agreement, document.greatest_width(lines_received()))
     } else {
-      result.0 == ticket.negotiate()
+      result.agreement == ticket.negotiate()
     }
   }
 
   // With FIT, no line is wrapped.
   claim if succeeds and must_fit {
-    document.all_rows(result.1.pages) == lines_received().flat_map(line => unwrapped(line))
-      and result.1.overflow.line_count == 0
+    document.all_rows(result.laid_out.pages) == lines_received().flat_map(line => unwrapped(line))
+      and result.laid_out.overflow.line_count == 0
   }
 
   // A job is only too wide if it has FIT, and nothing that it may use could hold its lines.
@@ -69,7 +79,8 @@ pub fn read_document(
   if must_fit {
     held = read_draft(edit connection)
     agreement = ticket.fit(held.widest)
-    return (agreement, room.lay_out(held, heading, document.page_size(agreement.settings)))
+    laid_out = room.lay_out(held, heading, document.page_size(agreement.settings))
+    return Settled { agreement, laid_out }
   }
 
   agreement = ticket.negotiate()
@@ -79,7 +90,7 @@ pub fn read_document(
     none => room.lay_out(read_draft(edit connection), heading, size)
   }
 
-  (agreement, laid_out)
+  Settled { agreement, laid_out }
 }
 
 fn read_draft(edit connection: listener.Connection) -> Draft {
