@@ -172,6 +172,10 @@ def check_longest_job_sent_ahead():
         share, left_over = divmod(size - len("\f\n"), 160)
         lines += ["..".ljust(share + (row < left_over), "x") for row in range(160)] + ["\f"]
     options = ["REQUIRE paper=tabloid", "REQUIRE pitch=20", *["PAGES 1-".ljust(65_536)] * 14]
+
+    # The last option takes them to exactly 900 KiB.
+    left_over = (900 << 10) - sum(len(f"{option}\r\n") for option in options)
+    options.append("PAGES 1-".ljust(left_over - len("\r\n")))
     check_job_sent_ahead(options, lines)
 
 
