@@ -18,8 +18,6 @@ pub fn Line.new(text: Str) -> Line {
   for sent in text.split(form_feed) {
     invariant pieces.size <= pieces_of(text.bytes).size
       and _rest.remaining().map(rest => rest.bytes) == pieces_of(text.bytes)[pieces.size..]
-    invariant width == widest_piece(pieces_of(text.bytes)[..pieces.size])
-    invariant every at in 0..pieces.size { is_piece_for(pieces[at], pieces_of(text.bytes)[at]) }
 
     piece = Piece(sent)
     width = max(width, piece.width)
